@@ -1,0 +1,22 @@
+# Notes
+
+## Open questions
+SPEC.md gives no file format and no firmware, so the old module in legacy/ defines both.
+
+- **Could anyone type a backslash of its own in a name?** Decided: no, and the old module refuses
+  one. Otherwise every stray backslash might have been typed, and a name that was saved twice could
+  never be repaired. A `|` can be typed.
+- **Can a port be renamed between saves?** SPEC.md speaks of each file's history, so all of a file's
+  names are taken to have been through the same saves. If they can't have been, none is repaired.
+  One rename can't be noticed: `功|` typed one save late has the very bytes of a damaged `四`, and
+  likewise for other such pairs.
+
+## Rules that always hold
+1. A name is only repaired if the old writer, replaying the inferred saves, turns it back into the
+   damaged bytes.
+2. Half of a character is never treated as a separator.
+3. A name with several possible originals is flagged and left alone.
+4. A repaired name is the name that was typed.
+5. A plain name comes out unchanged, and is flagged if the old reader reads it differently.
+6. Every entry of a backup is listed, however damaged it is.
+7. A backup is never changed.
