@@ -60,3 +60,55 @@ portcfg_status portcfg_save(portcfg_port *ports, size_t count, portcfg_firmware 
 
   return ferror(out) ? PORTCFG_WRITE_FAILED : PORTCFG_OK;
 }
+
+static int parse_number(const unsigned char *digits, size_t size, uint16_t *number) {
+  unsigned long value = 0;
+  for (size_t i = 0; i < size; i++) {
+    if (digits[i] < '0' || digits[i] > '9') return 0;
+    value = value * 10 + (digits[i] - '0');
+    if (value > UINT16_MAX) return 0;
+  }
+
+  *number = (uint16_t)value;
+  return size > 0;
+}
+
+portcfg_status portcfg_read(const unsigned char *data, size_t size, portcfg_visitor *visit, void *context) {
+  size_t header_size = sizeof header - 1;
+  if (size < header_size || memcmp(data, header, header_size) != 0) return PORTCFG_OK;
+
+  unsigned char *record = malloc(size); /* The record's fields, unescaped and end to end. */
+  if (!record) return PORTCFG_NO_MEMORY;
+
+  size_t used = 0, separators = 0, ends[2] = {0, 0}, line = 2, first_line = 2;
+  int is_escaped = 0;
+  for (size_t i = header_size; i < size; i++) {
+    unsigned char c = data[i];
+    if (c == '\n') line++;
+
+    if (is_escaped) {
+      record[used++] = c;
+      is_escaped = 0;
+    } else if (c == '\\') {
+      is_escaped = 1;
+    } else if (c == '|') {
+      if (separators < 2) ends[separators] = used;
+      separators++;
+    } else if (c == '\n') {
+      portcfg_port port;
+      if (separators == 2 && parse_number(record, ends[0], &port.number) &&
+          parse_number(record + ends[1], used - ends[1], &port.vlan)) {
+        port.name = record + ends[0];
+        port.name_size = ends[1] - ends[0];
+        visit(context, first_line, &port);
+      }
+      used = separators = 0;
+      first_line = line;
+    } else {
+      record[used++] = c;
+    }
+  }
+
+  free(record);
+  return PORTCFG_OK;
+}

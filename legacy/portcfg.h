@@ -42,4 +42,11 @@ portcfg_status portcfg_set_name(portcfg_port *port, const unsigned char *name, s
  * backslashes to the last. */
 portcfg_status portcfg_save(portcfg_port *ports, size_t count, portcfg_firmware firmware, FILE *out);
 
+/* Receives a port and the line that it began on, counted from 1. The name lasts until it returns. */
+typedef void portcfg_visitor(void *context, size_t line, const portcfg_port *port);
+
+/* Reads a backup, and silently skips any record that it doesn't understand. It knows nothing of
+ * Big5, and removes one layer of backslashes however many there are. */
+portcfg_status portcfg_read(const unsigned char *data, size_t size, portcfg_visitor *visit, void *context);
+
 #endif

@@ -39,3 +39,15 @@ static StetOutcome legacy_write(PortSettingList settings, FirmwareList saves, St
   for (size_t i = 0; i < settings.size; i++) free(ports[i].name);
   return status == PORTCFG_OK ? ok(backup) : fail_with_NameRefused((NameRefused){0});
 }
+
+static void collect(void *context, size_t line, const portcfg_port *port) {
+  OldReadingList *readings = context;
+  PortSetting setting = {.number = port->number, .name = stet_bytes(port->name, port->name_size), .vlan = port->vlan};
+  stet_push(readings, (OldReading){.line_number = line, .setting = setting});
+}
+
+static OldReadingList legacy_read(Bytes backup) {
+  OldReadingList readings = {0};
+  if (portcfg_read(backup.data, backup.size, collect, &readings) == PORTCFG_NO_MEMORY) abort();
+  return readings;
+}
