@@ -1,0 +1,29 @@
+// Big5 has one byte for ASCII and two for a Chinese character. The second of those may equal an
+// ASCII character, so a byte can only be understood by reading from the start.
+
+pub fn is_lead(byte: u8) -> Bool { byte is 0x81..=0xfe }
+
+pub spec fn is_second_half(bytes: [u8], at: Int) -> Bool {
+  0 < at <= bytes.size and 0x81 <= bytes[at - 1] <= 0xfe and not is_second_half(bytes, at - 1)
+}
+
+// Returns where `wanted` stands as a character of its own, in order.
+pub fn positions_of(bytes: [u8], wanted: u8) -> List<Size> {
+  claim every at in result {
+    at < bytes.size and bytes[at] == wanted and not is_second_half(bytes, at)
+  }
+
+  claim every i in 0..result.size {
+    every j in 0..i { result[j] < result[i] }
+  }
+
+  var positions = List<Size>(), is_second = false
+  for at, byte in bytes {
+    invariant is_second == is_second_half(bytes, at)
+
+    if byte == wanted and not is_second { positions.push(at) }
+    is_second = not is_second and is_lead(byte)
+  }
+
+  positions
+}
