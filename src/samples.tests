@@ -1,4 +1,5 @@
-// Helpers that let the tests write Big5 as ordinary text.
+// Helpers that let the tests write Big5 as ordinary text, and damage it with the real C writer.
+import ./legacy { Firmware, Legacy, PortSetting }
 
 // The second byte of the first four is a backslash, and of the next two a `|`.
 table big5_code(character: Char) -> u16? {
@@ -26,4 +27,21 @@ pub fn encoded(text: Str) -> List<u8> {
   }
 
   bytes
+}
+
+// The parts of generated names. They're few, and chosen to be confused: 功 and 四 share a first
+// byte, and the second byte of 議 could be a first one.
+pub table Piece     | text: Str {
+  letter            | "a"
+  bar               | "|"
+  ends_in_backslash | "功"
+  ends_in_bar       | "四"
+  ends_in_lead      | "議"
+}
+
+pub fn spelled(pieces: [Piece]) -> List<u8> { pieces.flat_map(piece => encoded(piece.text)) }
+
+pub fn stored_after(name: [u8], saves: [Firmware]) -> List<u8> {
+  backup = Legacy.write([PortSetting { number: 1, name, vlan: 1 }], saves)
+  backup["#PORTS\n1|".size..backup.size - "|1\n".size]
 }

@@ -1,0 +1,99 @@
+// Removes one layer of the old writer's backslashes from one name.
+import ./big5
+import ./legacy { Firmware }
+
+table is_escaped(firmware: Firmware, byte: u8, is_second_half: Bool) -> Bool {
+  :v2 | '|'         | true => false
+  :v3 | '\\'        | true => false
+  _   | '|' or '\\' | _    => true
+  _   | _           | _    => false
+}
+
+// What one save does to a name. The proofs use this in place of the C code, and the tests compare
+// `unescape` with the C code itself.
+pub spec fn escaped(firmware: Firmware, name: [u8], is_second: Bool) -> [u8] {
+  byte = name.first() else return []
+  rest = escaped(firmware, name[1..], not is_second and big5.is_lead(byte))
+  if is_escaped(firmware, byte, is_second) { ['\\', byte] + rest } else { [byte] + rest }
+}
+
+// Returns the name that this firmware would have saved as `stored`, or none if there isn't one.
+pub fn unescape(firmware: Firmware, stored: [u8]) -> List<u8>? {
+  claim result == unescaped(firmware, stored, false)
+  claim if result is some(found) { escaped(firmware, found, false) == stored } by {
+    finds_no_other(firmware, stored, false)
+  }
+
+  claim every earlier: [u8] {
+    if escaped(firmware, earlier, false) == stored { result == some(earlier) }
+  } by {
+    finds_the_name(firmware, earlier, false)
+  }
+
+  var name = List<u8>(), at = 0, is_second = false
+  while at < stored.size {
+    invariant unescaped(firmware, stored, false)
+      == prefixed(name, unescaped(firmware, stored[at..], is_second))
+
+    if stored[at] == '\\'
+        and stored.get(at + 1) is some(next)
+        and is_escaped(firmware, next, is_second) {
+      at += 1
+    } else if is_escaped(firmware, stored[at], is_second) {
+      return none
+    }
+
+    name.push(stored[at])
+    is_second = not is_second and big5.is_lead(stored[at])
+    at += 1
+  }
+
+  name
+}
+
+spec fn prefixed(start: [u8], rest: [u8]?) -> [u8]? { start + try rest }
+
+spec fn unescaped(firmware: Firmware, stored: [u8], is_second: Bool) -> [u8]? {
+  first = stored.first() else return some([])
+  has_escape = first == '\\' and stored.size > 1 and is_escaped(firmware, stored[1], is_second)
+  if not has_escape and is_escaped(firmware, first, is_second) { return none }
+  at = if has_escape { 1 } else { 0 }
+  prefixed(
+    [stored[at]],
+    unescaped(firmware, stored[at + 1..], not is_second and big5.is_lead(stored[at])),
+  )
+}
+
+proof fn finds_the_name(firmware: Firmware, name: [u8], is_second: Bool) {
+  claim unescaped(firmware, escaped(firmware, name, is_second), is_second) == some(name)
+
+  if name.first() is some(byte) {
+    finds_the_name(firmware, name[1..], not is_second and big5.is_lead(byte))
+  }
+}
+
+proof fn finds_no_other(firmware: Firmware, stored: [u8], is_second: Bool) {
+  claim if unescaped(firmware, stored, is_second) is some(name) {
+    escaped(firmware, name, is_second) == stored
+  }
+}
+
+// Two firmwares never save different names as the same bytes. So a layer comes off in only one
+// way, even when it isn't known which firmware added it.
+pub proof fn one_way_back(one: Firmware, a: [u8], other: Firmware, b: [u8], is_second: Bool) {
+  claim if escaped(one, a, is_second) == escaped(other, b, is_second) { a == b }
+
+  if a.size > 0 and b.size > 0 {
+    no_spare_backslash(one, a[1..], other, b[1..])
+    no_spare_backslash(other, b[1..], one, a[1..])
+    one_way_back(one, a[1..], other, b[1..], not is_second and big5.is_lead(a[0]))
+  }
+}
+
+// Between characters, backslashes come in pairs, with one more only before a `|`.
+proof fn no_spare_backslash(one: Firmware, a: [u8], other: Firmware, b: [u8]) {
+  claim ['\\'] + escaped(one, a, false) != escaped(other, b, false)
+  decreases a.size + b.size
+
+  if b.size > 0 { no_spare_backslash(other, b[1..], one, a) }
+}
