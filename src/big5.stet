@@ -27,3 +27,31 @@ pub fn positions_of(bytes: [u8], wanted: u8) -> List<Size> {
 
   positions
 }
+
+// Whether the appliance's setup page would accept this name. It refuses a single-byte backslash,
+// which is what shows that a name still has a layer to remove.
+pub fn is_typeable(name: [u8]) -> Bool {
+  claim result == could_be_typed(name)
+
+  var is_second = false
+  for at, byte in name {
+    invariant is_second == is_second_half(name, at)
+
+    if not is_allowed(byte, is_second) { return false }
+    is_second = not is_second and is_lead(byte)
+  }
+
+  not is_second
+}
+
+pub spec fn could_be_typed(name: [u8]) -> Bool {
+  not is_second_half(name, name.size)
+    and every at, byte in name { is_allowed(byte, is_second_half(name, at)) }
+}
+
+table is_allowed(byte: u8, is_second: Bool) -> Bool {
+  0x40..=0x7e or 0xa1..=0xfe | true  => true
+  '\\'                       | false => false
+  ' '..='~' or 0x81..=0xfe   | false => true
+  _                          | _     => false
+}

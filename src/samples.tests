@@ -45,3 +45,6 @@ pub fn stored_after(name: [u8], saves: [Firmware]) -> List<u8> {
   backup = Legacy.write([PortSetting { number: 1, name, vlan: 1 }], saves)
   backup["#PORTS\n1|".size..backup.size - "|1\n".size]
 }
+
+// Each save doubles the damage, so generated histories are kept short.
+pub type Saves = List<Firmware> where 1 <= it.size <= 6
