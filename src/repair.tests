@@ -1,0 +1,38 @@
+import ./samples { encoded }
+
+// Judges the first name, in a file that holds them all.
+fn outcome(stored: [Str]) -> Outcome {
+  names = stored.map(name => encoded(name))
+  setting = PortSetting { number: 7, name: names[0], vlan: 20 }
+  Evidence.gather(names).judge(encoded("7|{stored[0]}|20"), setting)
+}
+
+test "a name with one original is repaired, once its saves have been replayed" {
+  expect outcome([`成功\\`]) == :repaired(encoded("成功"))
+  expect Legacy.write.calls.map(call => call.args.saves) == [[:v1, :v3]]
+}
+
+test "a repair is refused if the old writer gives other bytes" {
+  Legacy.write.answer_next(encoded("#PORTS\n7|成功\\|20\n"))
+  expect outcome([`成功\\`]) == :not_replayed
+}
+
+test "a name with two originals is left alone, unless another name settles it" {
+  expect outcome([`愧\|議室`]) == :ambiguous([encoded("愧|議室"), encoded("會議室")])
+  expect outcome([`愧\|議室`, `許\\`]) == :repaired(encoded("會議室"))
+  expect outcome([`愧\|議室`, `a\|b`]) == :repaired(encoded("愧|議室"))
+}
+
+test "a name that no save damaged is intact" {
+  expect outcome([each("許功蓋", "會議室")]) == :intact
+  expect outcome(["許", `功\`]) == :intact
+}
+
+test "a name that no saves explain doesn't block the others" {
+  expect outcome([`a\b`, `許\`]) == :unexplained
+  expect outcome([`許\`, `a\b`]) == :repaired(encoded("許"))
+}
+
+test "names with no history in common aren't repaired" {
+  expect outcome([`許\`, `蓋\`, `功\\\`]) == :conflicting([encoded("許")])
+}
