@@ -1,0 +1,93 @@
+import ./legacy { Firmware, OldReading }
+import ./samples { Piece, Saves, encoded, spelled }
+
+fn findings(file: [u8]) -> List<Finding> { recover(file).entries.map(entry => entry.finding) }
+
+fn named(name: [u8]) -> PortSetting { PortSetting { number: 1, name, vlan: 1 } }
+
+fn written(names: [List<u8>], saves: [Firmware]) -> List<u8> {
+  Legacy.write(names.map(name => named(name)), saves)
+}
+
+// The originals that a finding allows.
+fn Finding.originals(self) -> List<List<u8>> {
+  if self is :suspect(_, :ambiguous(names)) { return names.sorted() }
+  if @recovered_name() is some(name) { [name] } else { [] }
+}
+
+test "a plain name that the old reader agrees with" {
+  expect findings(encoded("#PORTS\n1|3樓|1\n")) == [:plain(named(encoded("3樓")))]
+}
+
+test "a plain name that the old reader loses is flagged" {
+  // The old reader takes the backslash to escape the LF, and so swallows the next line.
+  expect findings("#PORTS\nx\\\n1|a|1\n")
+    == [:malformed(encoded(`x\`)), :disputed(named("a"), none)]
+}
+
+test "a plain name that the old reader reads differently is flagged" {
+  Legacy.read.answer_next([OldReading { line_number: 2, setting: named("b") }])
+  expect findings("#PORTS\n1|a|1\n") == [:disputed(named("a"), named("b"))]
+}
+
+test "a name with half of a character isn't plain" {
+  expect findings(encoded("#PORTS\n1|\u{b3}1|1\n")) == [:suspect(named([0xb3, '1']), :unexplained)]
+}
+
+test "whatever the old writer saved is recovered, or flagged with its true original" (
+  spellings: List<List<Piece>>,
+  saves: Saves,
+) {
+  typed = spellings.map(pieces => spelled(pieces))
+  found = findings(written(typed, saves))
+  expect found.size == typed.size
+  for index, finding in found { expect finding.originals().has(typed[index]) }
+}
+
+// Every list of 1 to `longest` of these items.
+fn sequences<T: Copy>(items: [T], longest: Int) -> List<List<T>> {
+  var found = List<List<T>>()
+  for item in items {
+    found.push([item])
+    if longest > 1 {
+      found.append(sequences(items, longest - 1).map(rest => rest + [item]))
+    }
+  }
+
+  found
+}
+
+// The model undoes nothing. It runs the C writer forward on every case, and notes which names led
+// to each file. A rival original may be spelled with more pieces than the true one, so the two
+// spellings that can be confused each count as one.
+test "the originals are just those that brute force finds, for every small file" {
+  parts = ["a", "|", "功", "四", "功|", "議"].map(text => encoded(text))
+  var sources = Map<List<u8>, List<List<List<u8>>>>()
+  for spelling in sequences(parts, 2) {
+    for neighbor in parts {
+      typed: List<List<u8>> = [spelling.flat_map(part => part), neighbor]
+      for saves in sequences(Firmware.all, 4) {
+        sources.get_or_insert(written(typed, saves), []).push_unique(typed)
+      }
+    }
+  }
+
+  var ambiguous = 0
+  for file, possible in sources {
+    // A rival may also need one more save, so leave out the files that show all four.
+    if file.contains(`\`.repeat(8)) { continue }
+    for index, finding in findings(file) {
+      expected = Set.of(possible.map(names => names[index])).keys().sorted()
+      expect finding.originals() == expected
+      expect (finding.recovered_name() is none) == (expected.size > 1)
+      if expected.size > 1 { ambiguous += 1 }
+    }
+  }
+
+  expect ambiguous > 0
+}
+
+test "any bytes after the header give one entry for each line" (body: List<u8>) {
+  file = concat([encoded("#PORTS\n1|許\\|1\n2|"), body, "|1\n"])
+  expect findings(file).size == file.count(byte => byte == '\n') - 1
+}
