@@ -48,12 +48,23 @@ fn is_plain(name: [u8]) -> Bool {
   not name.has('\\') and not name.has('|') and big5.is_typeable(name)
 }
 
-// The name as it was typed, or none if the entry is unresolved.
-pub fn Finding.recovered_name(self) -> [u8]? {
+pub type Status = plain | intact | repaired | unresolved
+
+pub fn Finding.status(self) -> Status {
   match self {
-    :plain(setting) | :suspect(setting, :intact) => setting.name
-    :suspect(_, :repaired(name)) => name
-    :suspect(_, :ambiguous(_) | :conflicting(_) | :unexplained | :not_replayed) => none
-    :disputed(_, _) | :malformed(_) => none
+    :plain(_) => :plain
+    :suspect(_, :intact) => :intact
+    :suspect(_, :repaired(_)) => :repaired
+    :suspect(_, :ambiguous(_) | :conflicting(_) | :unexplained | :not_replayed) => :unresolved
+    :disputed(_, _) | :malformed(_) => :unresolved
+  }
+}
+
+// The port with its name recovered. Any name that wasn't repaired is left as it's stored.
+pub fn Finding.recovered(self) -> PortSetting? {
+  match self {
+    :suspect(setting, :repaired(name)) => PortSetting { ..setting, name }
+    :plain(setting) | :disputed(setting, _) | :suspect(setting, _) => setting
+    :malformed(_) => none
   }
 }

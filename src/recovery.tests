@@ -12,7 +12,7 @@ fn written(names: [List<u8>], saves: [Firmware]) -> List<u8> {
 // The originals that a finding allows.
 fn Finding.originals(self) -> List<List<u8>> {
   if self is :suspect(_, :ambiguous(names)) { return names.sorted() }
-  if @recovered_name() is some(name) { [name] } else { [] }
+  if @status() != :unresolved and @recovered() is some(setting) { [setting.name] } else { [] }
 }
 
 test "a plain name that the old reader agrees with" {
@@ -79,7 +79,7 @@ test "the originals are just those that brute force finds, for every small file"
     for index, finding in findings(file) {
       expected = Set.of(possible.map(names => names[index])).keys().sorted()
       expect finding.originals() == expected
-      expect (finding.recovered_name() is none) == (expected.size > 1)
+      expect (finding.status() == :unresolved) == (expected.size > 1)
       if expected.size > 1 { ambiguous += 1 }
     }
   }

@@ -1,0 +1,90 @@
+// Words a recovery for a person to read.
+import ./big5
+import ./history { Save }
+import ./legacy { PortSetting }
+import ./recovery { Finding, Recovery, Status }
+import ./repair { Outcome }
+
+// The result is all printable ASCII, whatever the backup held.
+pub fn describe(found: Recovery) -> Text {
+  var text = "history: {describe_histories(found.histories)}\n"
+  for entry in found.entries {
+    text.add(
+      "line {entry.line_number}: {entry.finding.status().name}: {describe_finding(entry.finding)}\n"
+    )
+  }
+
+  counts = Status.all.map(
+    kind => "{found.entries.count(entry => entry.finding.status() == kind)} {kind.name}"
+  )
+  text + "total: {counts.join(", ")}\n"
+}
+
+fn describe_histories(histories: [List<Save>]) -> Text {
+  if histories.is_empty() { return "none fits all of the names" }
+  histories.map(saves => describe_saves(saves)).join(", or else ")
+}
+
+fn describe_saves(saves: [Save]) -> Text {
+  steps = saves.map(save => save.map(firmware => firmware.name).join("/"))
+  "at least {saves.size.with_noun("save", "saves")} ({steps.join(", then ")})"
+}
+
+fn describe_finding(finding: Finding) -> Text {
+  match finding {
+    :plain(setting) => describe_setting(setting)
+    :disputed(setting, none) => "{describe_setting(setting)} is missed by the old reader"
+    :disputed(setting, some(other)) => "{describe_setting(setting)} is {describe_setting(other)} on VLAN {other.vlan} to the old reader"
+    :suspect(setting, outcome) =>
+      describe_setting(setting) + describe_outcome(setting.name, outcome)
+    :malformed(line) => "{quoted(line)} isn't a whole record"
+  }
+}
+
+fn describe_setting(setting: PortSetting) -> Text { "port {setting.number} {quoted(setting.name)}" }
+
+fn describe_outcome(stored: [u8], outcome: Outcome) -> Text {
+  match outcome {
+    :intact => ""
+    :repaired(name) => {
+      strays = stored.size - name.size
+      " becomes {quoted(name)}, less {strays.with_noun("backslash", "backslashes")}"
+    }
+    :ambiguous(names) => " could be {alternatives(names)}"
+    :conflicting(names) => " could be {alternatives(names)}, but the file has no one history"
+    :unexplained => " can't have come from any saves"
+    :not_replayed => " wasn't reproduced by the old writer"
+  }
+}
+
+fn alternatives(names: [List<u8>]) -> Text { names.map(name => quoted(name)).join(" or ") }
+
+// Shows a two-byte character as <B35C>, so that any backslash that's seen is a byte of its own.
+fn quoted(bytes: [u8]) -> Text {
+  var text = "\"", is_second = false
+  for at, byte in bytes {
+    is_first = not is_second and big5.is_lead(byte) and at + 1 < bytes.size
+    if is_second {
+      text.add("{hex(byte)}>")
+    } else if is_first {
+      text.add("<{hex(byte)}")
+    } else if byte is ' '..='~' and byte is not '<' | '"' {
+      text.push(byte)
+    } else {
+      text.add("<{hex(byte)}>")
+    }
+
+    is_second = is_first
+  }
+
+  text + "\""
+}
+
+fn hex(byte: u8) -> Text { byte.hex(2).upper_ascii() }
+
+test quoted {
+  [0xb3, 0x5c, 0x5c] => `"<B35C>\"`
+  [0xc4, 0xb3, 0x7c] => `"<C4B3>|"`
+  ['a', 0x1b, 0xb3]  => `"a<1B><B3>"`
+  `<B3>"`            => `"<3C>B3><22>"`
+}
