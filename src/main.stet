@@ -1,4 +1,5 @@
 // big5-repair FILE...
+// big5-repair --names FILE
 //
 // Recovers the port names in router backups. It only ever reads them.
 import cli
@@ -9,7 +10,10 @@ import ./recovery
 import ./report
 
 // Recovers the Big5 port names in router backups, and lists repairs and unresolved entries.
-data Options { files: Files }
+data Options {
+  files: Files,
+  names: Bool,  // print each port, its status and its name's bytes, in place of the report
+} where not names or files.size == 1, "--names takes one file"
 
 type Files = List<cli.File> where it.size > 0
 
@@ -22,7 +26,7 @@ const exit_unreadable: u8 = 2
 const exit_output_lost: u8 = 3
 
 // Prints one file's results and returns its exit code. It only fails if it can't print.
-fn process(file: cli.File) -> u8 {
+fn process(file: cli.File, names_only: Bool) -> u8 {
   bytes = io.read(file.path()) catch e { return io.report(exit_unreadable, "big5-repair: {e}") }
   found = recovery.recover(bytes) catch backup.NotABackup(_) {
     return io.report(
@@ -31,7 +35,12 @@ fn process(file: cli.File) -> u8 {
     )
   }
 
-  io.write_stdout("file: {printf.replace_control_chars(file.text())}\n{report.describe(found)}")
+  if names_only {
+    io.write_stdout(report.name_rows(found))
+  } else {
+    io.write_stdout("file: {printf.replace_control_chars(file.text())}\n{report.describe(found)}")
+  }
+
   if found.entries.any(entry => entry.finding.status() == :unresolved) {
     exit_unresolved
   } else {
@@ -43,7 +52,7 @@ fn main() -> u8 {
   options = cli.read<Options>("big5-repair") catch e { return cli.report(e) }
   var exit_code = exit_resolved
   for file in options.files {
-    code = process(file) catch e {
+    code = process(file, options.names) catch e {
       return io.report(exit_output_lost, "big5-repair: the output is incomplete: {e}")
     }
 

@@ -77,3 +77,13 @@ test "lost output has its own exit code" with scenarios {
     expect command.wait_for_exit(1m) == 3
   })
 }
+
+test "--names prints bytes, and leaves an unresolved name as it's stored" with scenarios {
+  with_backup(["1|3樓|1", `2|功\||1`, "3|許|1", "noise"], () => {
+    command = start_command("--names in")
+    expect command.wait_for_exit(1m) == 1
+    expect command.stdout_bytes()
+      == encoded("1\tplain\t3樓\n2\tunresolved\t功\\|\n3\tintact\t許\n-\tunresolved\t\n")
+    expect run_command("--names in in").exit_code == 2
+  })
+}

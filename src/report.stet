@@ -1,9 +1,20 @@
-// Words a recovery for a person to read.
+// Words a recovery for a person to read, or lists its names for another program.
 import ./big5
 import ./history { Save }
 import ./legacy { PortSetting }
 import ./recovery { Finding, Recovery, Status }
 import ./repair { Outcome }
+
+// A row for each entry. The name comes last, since an unresolved one may hold any byte but LF.
+pub fn name_rows(found: Recovery) -> List<u8> {
+  found.entries.flat_map(entry => {
+    status = entry.finding.status().name
+    match entry.finding.recovered() {
+      some(setting) => concat(["{setting.number}\t{status}\t", setting.name, "\n"])
+      none => concat(["-\t{status}\t\n"])
+    }
+  })
+}
 
 // The result is all printable ASCII, whatever the backup held.
 pub fn describe(found: Recovery) -> Text {

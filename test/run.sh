@@ -29,6 +29,9 @@ line 2: plain: port 1 "uplink"
 line 3: repaired: port 2 "<B35C>\\\" becomes "<B35C>", less 3 backslashes
 total: 1 plain, 0 intact, 1 repaired, 0 unresolved
 END
+
+expect_exit 0 "$PROGRAM" --names in
+printf '1\tplain\tuplink\n2\trepaired\t\263\134\n' | cmp - out
 cmp before in
 
 expect_exit 2 "$PROGRAM" missing
