@@ -1,0 +1,39 @@
+#!/usr/bin/env python3
+"""Runs the built program, $PROGRAM, on the largest backups. Python's own Big5 codec gives the names."""
+import os
+import subprocess
+
+
+def saved_by_v1(name, saves):
+    for _ in range(saves):
+        name = name.replace(b"\\", b"\\\\").replace(b"|", b"\\|")
+    return name
+
+
+def expect_recovered(names, saves):
+    expected = []
+    with open("in", "wb") as backup:
+        backup.write(b"#PORTS\n")
+        for port, name in enumerate(names):
+            stored = saved_by_v1(name, saves)
+            backup.write(b"%d|%s|1\n" % (port, stored))
+            expected.append(b"%d\t%s\t%s\n" % (port, b"plain" if stored == name else b"repaired", name))
+
+    result = subprocess.run([os.environ["PROGRAM"], "--names", "in"], capture_output=True, timeout=60)
+    assert result.returncode == 0, result.stderr
+    assert result.stdout == b"".join(expected)
+
+
+characters = [chr(code).encode("big5", "ignore") for code in range(0x80, 0x10000)]
+characters = [character for character in characters if len(character) == 2]
+assert len(characters) > 13000
+success = "成功".encode("big5")
+
+# Every character, each next to both separators.
+expect_recovered(characters, saves=3)
+
+# Every port number, each with a different damaged name.
+expect_recovered([b"%d" % port + characters[port % len(characters)] + success for port in range(65536)], saves=4)
+
+# A million backslashes in each name.
+expect_recovered([success, "會議室".encode("big5")], saves=20)
