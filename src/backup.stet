@@ -26,6 +26,14 @@ pub fn parse(file: [u8]) -> List<Line> {
 }
 
 fn parse_record(line: [u8]) -> PortSetting? {
+  // Half of a character is never treated as a separator.
+  claim if result is some(setting) {
+    find_separators(line) is some((left, right))
+      and is_whole_bar(line, left)
+      and is_whole_bar(line, right)
+      and setting.name == line[left + 1..right]
+  }
+
   (first, last) = try find_separators(line)
   PortSetting {
     number: try parse_number(line[..first]),
@@ -37,11 +45,6 @@ fn parse_record(line: [u8]) -> PortSetting? {
 // Backslashes can't be trusted until the history is known. But only a name can hold a `|`, so the
 // separators are the outermost two.
 fn find_separators(line: [u8]) -> (Size, Size)? {
-  // Half of a character is never treated as a separator.
-  claim if result is some((first, last)) {
-    first < last < line.size and is_whole_bar(line, first) and is_whole_bar(line, last)
-  }
-
   bars = big5.positions_of(line, '|')
   if bars.size < 2 { return none }
   (bars[0], bars[bars.size - 1])

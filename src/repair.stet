@@ -40,8 +40,9 @@ pub type Outcome =
 pub fn Evidence.judge(self, line: [u8], setting: PortSetting) -> Outcome {
   // A repair is only accepted once the old writer has turned it back into the damaged line.
   claim if result is :repaired(name) {
-    any Legacy.write(settings, _) returned written {
+    any Legacy.write(settings, saves) returned written {
       settings == [PortSetting { ..setting, name }]
+        and saves == @histories[0].saves.map(save => save[0])
         and written == backup.header.bytes + line + ['\n']
     }
   }
