@@ -138,6 +138,7 @@ proof fn step_back_in(saves: Int, typed: [[u8]], earlier: [[u8]], stored: [[u8]]
   require saves > 0, leads_in(saves, typed, stored), is_only_way_back(earlier, stored)
   claim typed == earlier or (earlier != stored and leads_to(typed, earlier))
 
+  // Whichever firmware made the last save, it started from `earlier`.
   prove leads_in(saves - 1, typed, earlier)
 
   if saves > 1 and earlier == stored { step_back_in(saves - 1, typed, earlier, stored) }

@@ -99,3 +99,11 @@ test quoted {
   ['a', 0x1b, 0xb3]  => `"a<1B><B3>"`
   `<B3>"`            => `"<3C>B3><22>"`
 }
+
+test "a disagreement with the C code is described" {
+  setting = PortSetting { number: 1, name: ['a'], vlan: 1 }
+  expect describe_finding(:disputed(setting, PortSetting { number: 2, name: ['b'], vlan: 3 }))
+    == `port 1 "a" is port 2 "b" on VLAN 3 to the old reader`
+  expect describe_finding(:suspect(setting, :not_replayed))
+    == `port 1 "a" wasn't reproduced by the old writer`
+}
