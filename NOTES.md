@@ -20,3 +20,17 @@ SPEC.md gives no file format and no firmware, so the old module in legacy/ defin
 5. A plain name comes out unchanged, and is flagged if the old reader reads it differently.
 6. Every entry of a backup is listed, however damaged it is.
 7. A backup is never changed.
+
+## Other rules
+- Firmwares may follow each other in any order, since an appliance can be downgraded.
+- A Big5 character is a byte from 81 to FE, and then one from 40 to 7E or A1 to FE. That includes
+  unassigned and user-defined characters.
+- A name that no saves could have produced is unresolved, and has no say in the file's history.
+- If a file has no one history, each damaged name is listed with the originals that fit it alone.
+  Undamaged names are still plain or intact.
+- A line is only a record if it ends with LF, and its port and VLAN are from 0 to 65535 with no
+  leading zero. Any other line, even a blank one, is unresolved. `--names` gives it `-` for a port
+  and no name.
+- A file whose line ends were changed to CR LF isn't a backup.
+- A port that appears twice is listed twice.
+- A file that can't be read doesn't stop the others, and the exit code is the highest of theirs.
