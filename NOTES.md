@@ -8,15 +8,24 @@ SPEC.md gives no file format and no firmware, so the old module in legacy/ defin
   never be repaired. A `|` can be typed.
 - **Can a port be renamed between saves?** SPEC.md speaks of each file's history, so all of a file's
   names are taken to have been through the same saves. If they can't have been, none is repaired.
-  One rename can't be noticed: `功|` typed one save late has the very bytes of a damaged `四`, and
-  likewise for other such pairs.
+  But a port that's named or renamed between saves can leave the very bytes that other names would
+  have left with no rename. No reader can notice that, and a wrong name is then reported as repaired,
+  with exit code 0. It needn't be the renamed port's, and nobody need have typed a `|`. For example:
+  - Type 會議室, save under v3, name another port 四樓, and save under v3 again. The first becomes
+    `愧|議室`, since typing that and 四樓, and saving once, gives the same file.
+  - `功|` typed one save late becomes 四, if an older name shows both saves.
+
+  If ports are named between saves in practice, should a name that's ambiguous by itself always be
+  flagged? That would stop these wrong repairs, but 四 or 會 would often go unrepaired after two
+  saves. For now, the file's other names may settle it.
 
 ## Rules that always hold
 1. A name is only repaired if the old writer, replaying the inferred saves, turns it back into the
    damaged bytes.
 2. Half of a character is never treated as a separator.
 3. A name with several possible originals is flagged and left alone.
-4. A repaired name is the name that was typed.
+4. A repaired name is the name that was typed, if all of the file's names went through the same
+   saves. If they didn't, any repaired name that has several originals by itself may be wrong.
 5. A plain name comes out unchanged, and is flagged if the old reader reads it differently.
 6. Every entry of a backup is listed, however damaged it is.
 7. A backup is never changed.

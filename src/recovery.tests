@@ -1,5 +1,5 @@
 import ./legacy { Firmware, OldReading }
-import ./samples { Piece, Saves, encoded, spelled }
+import ./samples { Piece, Saves, encoded, spelled, stored_after }
 
 fn findings(file: [u8]) -> List<Finding> { recover(file).entries.map(entry => entry.finding) }
 
@@ -90,4 +90,41 @@ test "the originals are just those that brute force finds, for every small file"
 test "any bytes after the header give one entry for each line" (body: List<u8>) {
   file = concat([encoded("#PORTS\n1|許\\|1\n2|"), body, "|1\n"])
   expect findings(file).size == file.count(byte => byte == '\n') - 1
+}
+
+fn holding(stored: [List<u8>]) -> List<u8> {
+  concat([backup.header, stored.flat_map(name => concat(["1|", name, "|1\n"]))])
+}
+
+fn recovered_names(file: [u8]) -> List<List<u8>> {
+  findings(file).filter_map(finding => finding.recovered()?.name)
+}
+
+// These two show where rule 4 in NOTES.md stops. Each file is also one that had no rename.
+test "a port that's named between saves can cause a wrong repair of another" {
+  file =
+    holding([stored_after(encoded("會議室"), [:v3, :v3]), stored_after(encoded("四樓"), [:v3])])
+  lookalikes = [encoded("愧|議室"), encoded("四樓")]
+  expect file == written(lookalikes, [:v3])
+  expect recovered_names(file) == lookalikes
+}
+
+test "a port that's named between saves can be repaired wrongly itself" {
+  file = holding([stored_after(encoded("許"), [:v1, :v1]), stored_after(encoded("功|"), [:v1])])
+  lookalikes = [encoded("許"), encoded("四")]
+  expect file == written(lookalikes, [:v1, :v1])
+  expect recovered_names(file) == lookalikes
+}
+
+test "whenever ports were named, a name is only repaired wrongly if it's ambiguous by itself" (
+  ports: List<(List<Piece>, u8)>,
+  saves: Saves,
+) {
+  stored = ports.map(((pieces, late)) => stored_after(spelled(pieces), saves[late % saves.size..]))
+  for index, finding in findings(holding(stored)) {
+    expect finding is not :suspect(_, :unexplained | :not_replayed)
+    if finding.status() != :unresolved and history.infer([stored[index]]).size == 1 {
+      expect finding.recovered() == named(spelled(ports[index].0))
+    }
+  }
 }
