@@ -25,7 +25,27 @@ pub fn parse(file: [u8]) -> List<Line> {
   lines
 }
 
+// The line spells this setting as the old writer does, and the name ends with a whole character.
+pub spec fn is_record(line: [u8], setting: PortSetting) -> Bool {
+  line == decimal(setting.number) + ['|'] + setting.name + ['|'] + decimal(setting.vlan)
+    and not big5.is_second_half(setting.name, setting.name.size)
+}
+
 fn parse_record(line: [u8]) -> PortSetting? {
+  // Every record is read, with its own port, name and VLAN, and nothing else is.
+  claim if result is some(setting) { is_record(line, setting) } by {
+    if find_separators(line) is some((left, right)) {
+      prove line == line[..left + 1] + line[left + 1..right] + line[right..]
+      big5.reads_alone(line[..left + 1], line[left + 1..right], line[right..], right - left - 1)
+    }
+  }
+
+  claim every setting: PortSetting {
+    if is_record(line, setting) { result == some(setting) }
+  } by {
+    splits_at_the_name(line, setting)
+  }
+
   // Half of a character is never treated as a separator.
   claim if result is some(setting) {
     find_separators(line) is some((left, right))
@@ -45,9 +65,23 @@ fn parse_record(line: [u8]) -> PortSetting? {
 // Backslashes can't be trusted until the history is known. But only a name can hold a `|`, so the
 // separators are the outermost two.
 fn find_separators(line: [u8]) -> (Size, Size)? {
+  claim if result is some((left, right)) { are_outermost_bars(line, left, right) }
+  claim every left: Size, right: Size {
+    if are_outermost_bars(line, left, right) { result == some((left, right)) }
+  }
+
   bars = big5.positions_of(line, '|')
   if bars.size < 2 { return none }
   (bars[0], bars[bars.size - 1])
+}
+
+spec fn are_outermost_bars(line: [u8], left: Int, right: Int) -> Bool {
+  left < right
+    and is_whole_bar(line, left)
+    and is_whole_bar(line, right)
+    and every at in 0..line.size {
+      if is_whole_bar(line, at) { left <= at <= right }
+    }
 }
 
 spec fn is_whole_bar(line: [u8], at: Int) -> Bool {
@@ -56,6 +90,43 @@ spec fn is_whole_bar(line: [u8], at: Int) -> Bool {
 
 // Accepts a number only as the old writer spells it, since no other spelling could be replayed.
 fn parse_number(digits: [u8]) -> u16? {
+  claim if result is some(number) { digits == decimal(number) } by { one_decimal(digits) }
+  claim every number: u16 {
+    if digits == decimal(number) { result == some(number) }
+  } by {
+    decimal_back(number)
+    spelled_in_digits(number)
+  }
+
   if digits.size > 1 and digits[0] == '0' { return none }
   u16.of(try digits.parse_digits(10))
+}
+
+proof fn spelled_in_digits(number: Int) {
+  require number >= 0
+  claim decimal(number).size > 0 and every digit in decimal(number) { '0' <= digit <= '9' }
+  claim if decimal(number)[0] == '0' { number == 0 }
+
+  if number >= 10 { spelled_in_digits(number / 10) }
+}
+
+// A number holds no `|` and no half of a character, so it can't move a separator.
+proof fn splits_at_the_name(line: [u8], setting: PortSetting) {
+  require is_record(line, setting)
+
+  spec left = decimal(setting.number).size
+  spec right = left + 1 + setting.name.size
+  claim are_outermost_bars(line, left, right)
+  claim line[..left] == decimal(setting.number)
+    and line[left + 1..right] == setting.name
+    and line[right + 1..] == decimal(setting.vlan)
+
+  spelled_in_digits(setting.number)
+  spelled_in_digits(setting.vlan)
+  big5.reads_alone(
+    decimal(setting.number) + ['|'],
+    setting.name,
+    ['|'] + decimal(setting.vlan),
+    setting.name.size,
+  )
 }

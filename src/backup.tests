@@ -1,4 +1,5 @@
-import ./samples { encoded }
+import ./legacy { Legacy }
+import ./samples { Piece, Saves, encoded, spelled, stored_after }
 
 fn name_in(line: Str) -> List<u8>? { parse_record(encoded(line))?.name }
 
@@ -38,4 +39,15 @@ test "every line is kept, whatever it holds" (pieces: List<List<u8>>) {
   lines = parse(concat([header, body]))
   expect lines.flat_map(line => concat([line.bytes, "\n"])) == body
   for index, line in lines { expect line.number == index + 2 }
+}
+
+test "whatever the C writer saves is read with its port and VLAN" (
+  number: u16,
+  pieces: List<Piece>,
+  vlan: u16,
+  saves: Saves,
+) {
+  typed = PortSetting { number, name: spelled(pieces), vlan }
+  expect parse(Legacy.write([typed], saves)).map(line => line.setting)
+    == [some(PortSetting { ..typed, name: stored_after(typed.name, saves) })]
 }

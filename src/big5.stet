@@ -7,10 +7,22 @@ pub spec fn is_second_half(bytes: [u8], at: Int) -> Bool {
   0 < at <= bytes.size and 0x81 <= bytes[at - 1] <= 0xfe and not is_second_half(bytes, at - 1)
 }
 
+// A part that starts between characters is read as it would be by itself.
+pub proof fn reads_alone(before: [u8], part: [u8], after: [u8], at: Int) {
+  require 0 <= at <= part.size, not is_second_half(before + part + after, before.size)
+  claim is_second_half(before + part + after, before.size + at) == is_second_half(part, at)
+
+  if at > 0 { reads_alone(before, part, after, at - 1) }
+}
+
 // Returns where `wanted` stands as a character of its own, in order.
 pub fn positions_of(bytes: [u8], wanted: u8) -> List<Size> {
   claim every at in result {
     at < bytes.size and bytes[at] == wanted and not is_second_half(bytes, at)
+  }
+
+  claim every at, byte in bytes {
+    if byte == wanted and not is_second_half(bytes, at) { result.has(at) }
   }
 
   claim every i in 0..result.size {
