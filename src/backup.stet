@@ -11,9 +11,15 @@ pub data Line { number: Int, bytes: List<u8>, setting: PortSetting? }
 
 // Returns every line after the header.
 pub fn parse(file: [u8]) -> List<Line> {
+  claim fails == not file.starts_with(header)
+  claim if succeeds { are_lines_of(file, result) }
+
   var rest = file.strip_prefix(header) else fail NotABackup {}
   var lines = List<Line>()
   while not rest.is_empty() {
+    invariant parts_of(file) == lines.map(line => line.bytes) + rest.parts('\n')
+    invariant every index, line in lines { is_line_of(file, index, line) }
+
     (bytes, after) = rest.cut('\n')
 
     // A line with no LF was cut short, so its last `|` may be one inside the name.
@@ -24,6 +30,24 @@ pub fn parse(file: [u8]) -> List<Line> {
 
   lines
 }
+
+// No line is left out. What follows the last LF is a line too, unless it's empty.
+pub spec fn are_lines_of(file: [u8], lines: [Line]) -> Bool {
+  parts = parts_of(file)
+  lines.size == (if parts[parts.size - 1].size == 0 { parts.size - 1 } else { parts.size })
+    and every index, line in lines { is_line_of(file, index, line) }
+}
+
+spec fn is_line_of(file: [u8], index: Int, line: Line) -> Bool {
+  has_lf = index < parts_of(file).size - 1
+  line.number == index + 2
+    and parts_of(file).get(index) == some(line.bytes)
+    and every setting: PortSetting {
+      (line.setting == some(setting)) == (has_lf and is_record(line.bytes, setting))
+    }
+}
+
+spec fn parts_of(file: [u8]) -> [[u8]] { file[min(header.size, file.size)..].parts('\n') }
 
 // The line spells this setting as the old writer does, and the name ends with a whole character.
 pub spec fn is_record(line: [u8], setting: PortSetting) -> Bool {
