@@ -12,9 +12,17 @@ table is_escaped(firmware: Firmware, byte: u8, is_second_half: Bool) -> Bool {
 // What one save does to a name. The proofs use this in place of the C code, and the tests compare
 // `unescape` with the C code itself.
 pub spec fn escaped(firmware: Firmware, name: [u8], is_second: Bool) -> [u8] {
+  claim result.size >= name.size
+
   byte = name.first() else return []
   rest = escaped(firmware, name[1..], not is_second and big5.is_lead(byte))
   if is_escaped(firmware, byte, is_second) { ['\\', byte] + rest } else { [byte] + rest }
+}
+
+// What a series of saves does to a name. The oldest is first.
+pub spec fn saved(firmwares: [Firmware], name: [u8]) -> [u8] {
+  last = firmwares.last() else return name
+  escaped(last, saved(firmwares[..firmwares.size - 1], name), false)
 }
 
 // Returns the name that this firmware would have saved as `stored`, or none if there isn't one.
@@ -96,4 +104,11 @@ proof fn no_spare_backslash(one: Firmware, a: [u8], other: Firmware, b: [u8]) {
   decreases a.size + b.size
 
   if b.size > 0 { no_spare_backslash(other, b[1..], one, a) }
+}
+
+pub proof fn first_save(firmwares: [Firmware], name: [u8]) {
+  require firmwares.size > 0
+  claim saved(firmwares, name) == saved(firmwares[1..], escaped(firmwares[0], name, false))
+
+  if firmwares.size > 1 { first_save(firmwares[..firmwares.size - 1], name) }
 }

@@ -31,6 +31,31 @@ test "some names have no history, or none in common" {
   expect inferred(["許", "四"]) == []
 }
 
+// Every way to choose one firmware for each save.
+fn choices(saves: [Save]) -> List<List<Firmware>> {
+  first = saves.first() else return [[]]
+  choices(saves[1..]).flat_map(later => first.map(firmware => [firmware] + later))
+}
+
+// These needn't have come from the writer, so most have no history.
+test "every history of any short damage replays in C, with each choice of firmwares" {
+  bytes: List<u8> = ['\\', '|', 'a', 0xa5]
+  var names: List<List<u8>> = [[]], replays = 0
+  for _ in 0..7 {
+    names = names.flat_map(name => bytes.map(byte => name + [byte]))
+    for name in names {
+      for found in infer([name]) {
+        for firmwares in choices(found.saves) {
+          expect stored_after(found.names[0], firmwares) == name
+          replays += 1
+        }
+      }
+    }
+  }
+
+  expect replays > 1000
+}
+
 test "what was typed is always found, and each firmware that's named replays in C" (
   spellings: List<List<Piece>>,
   saves: Saves,
