@@ -112,3 +112,18 @@ pub proof fn first_save(firmwares: [Firmware], name: [u8]) {
 
   if firmwares.size > 1 { first_save(firmwares[..firmwares.size - 1], name) }
 }
+
+// The name that these saves turn into `stored`, if there is one.
+pub spec fn unsaved(firmwares: [Firmware], stored: [u8]) -> [u8] {
+  last = firmwares.last() else return stored
+  unsaved(firmwares[..firmwares.size - 1], unescaped(last, stored, false) else [])
+}
+
+pub proof fn unsaves(firmwares: [Firmware], name: [u8]) {
+  claim unsaved(firmwares, saved(firmwares, name)) == name
+
+  if firmwares.last() is some(last) {
+    finds_the_name(last, saved(firmwares[..firmwares.size - 1], name), false)
+    unsaves(firmwares[..firmwares.size - 1], name)
+  }
+}

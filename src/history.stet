@@ -111,9 +111,18 @@ spec fn leads_to(typed: [[u8]], stored: [[u8]]) -> Bool {
   }
 }
 
-spec fn leads_by(firmwares: [Firmware], typed: [[u8]], stored: [[u8]]) -> Bool {
+pub spec fn leads_by(firmwares: [Firmware], typed: [[u8]], stored: [[u8]]) -> Bool {
   typed.size == stored.size
     and every i in 0..stored.size { escaping.saved(firmwares, typed[i]) == stored[i] }
+}
+
+// Both of the claims on `infer`.
+pub spec fn are_histories_of(stored: [[u8]], histories: [History]) -> Bool {
+  (every found in histories { found.is_true_of(stored) }) and every typed: [[u8]] {
+    if is_original(typed, stored) {
+      any found in histories { found.names == typed }
+    }
+  }
 }
 
 // Its names could have been typed, and its saves turn them into `stored`.

@@ -2,25 +2,40 @@
 import ./backup
 import ./history { History }
 import ./legacy { Legacy, PortSetting }
+import ./origins
 
 // What a file's names say about its saves.
 pub type Evidence {
-  names: List<List<u8>>,
+  pub readonly names: List<List<u8>>,
   positions: Map<List<u8>, Size>,  // Where each name is in `names`.
   pub readonly histories: List<History>,
 }
   claim every name, at in @positions { at < @names.size and @names[at] == name }
-  claim every typed: [[u8]] {
-    if history.is_original(typed, @names) {
-      any found in @histories { found.names == typed }
-    }
-  }
+  claim every name in @names { @positions.has(name) and origins.has_original(name) }
+  claim history.are_histories_of(@names, @histories)
 
 // A name that no saves could have produced is left out, so that it can't block the others' repair.
 pub fn Evidence.gather(stored: [List<u8>]) -> Evidence {
+  claim every name in result.names { stored.has(name) }
+  claim every name in stored {
+    if origins.has_original(name) { result.names.has(name) }
+  }
+
   var names = List<List<u8>>(), positions = Map<List<u8>, Size>()
-  for name in stored {
-    if positions.has(name) or history.infer([name]).is_empty() { continue }
+  for index, name in stored {
+    invariant every kept in names {
+      stored.has(kept) and positions.has(kept) and origins.has_original(kept)
+    }
+
+    invariant every kept, at in positions { at < names.size and names[at] == kept }
+    invariant every seen in stored[..index] {
+      if origins.has_original(seen) { names.has(seen) }
+    }
+
+    if positions.has(name) { continue }
+    alone = history.infer([name])
+    proof origins.found_alone(name, alone)
+    if alone.is_empty() { continue }
     positions[name] = names.size
     names.push(name)
   }
