@@ -12,7 +12,7 @@ table is_escaped(firmware: Firmware, byte: u8, is_second_half: Bool) -> Bool {
 // What one save does to a name. The proofs use this in place of the C code, and the tests compare
 // `unescape` with the C code itself.
 pub spec fn escaped(firmware: Firmware, name: [u8], is_second: Bool) -> [u8] {
-  claim result.size >= name.size
+  claim result.size > name.size or result == name
 
   byte = name.first() else return []
   rest = escaped(firmware, name[1..], not is_second and big5.is_lead(byte))
@@ -21,6 +21,8 @@ pub spec fn escaped(firmware: Firmware, name: [u8], is_second: Bool) -> [u8] {
 
 // What a series of saves does to a name. The oldest is first.
 pub spec fn saved(firmwares: [Firmware], name: [u8]) -> [u8] {
+  claim result.size > name.size or result == name
+
   last = firmwares.last() else return name
   escaped(last, saved(firmwares[..firmwares.size - 1], name), false)
 }
@@ -125,5 +127,16 @@ pub proof fn unsaves(firmwares: [Firmware], name: [u8]) {
   if firmwares.last() is some(last) {
     finds_the_name(last, saved(firmwares[..firmwares.size - 1], name), false)
     unsaves(firmwares[..firmwares.size - 1], name)
+  }
+}
+
+// If one firmware leaves a name alone, no saves turn another name into it.
+pub proof fn comes_from_itself(keeper: Firmware, name: [u8], firmwares: [Firmware], other: [u8]) {
+  require escaped(keeper, name, false) == name, saved(firmwares, other) == name
+  claim other == name
+
+  if firmwares.last() is some(last) {
+    one_way_back(keeper, name, last, saved(firmwares[..firmwares.size - 1], other), false)
+    comes_from_itself(keeper, name, firmwares[..firmwares.size - 1], other)
   }
 }

@@ -9,6 +9,24 @@ pub spec fn could_be(typed: [u8], stored: [u8], names: [[u8]]) -> Bool {
   any series: Series { becomes(typed, series, stored) and fits(series, names) }
 }
 
+// The same, whatever the file's other names have been through.
+pub spec fn could_be_alone(typed: [u8], stored: [u8]) -> Bool {
+  any series: Series { becomes(typed, series, stored) }
+}
+
+pub spec fn is_only_original(original: [u8], stored: [u8], names: [[u8]]) -> Bool {
+  every typed: [u8] { could_be(typed, stored, names) == (typed == original) }
+}
+
+// It can only have been typed as it's stored, whenever that was.
+pub spec fn is_undamaged(stored: [u8]) -> Bool {
+  every typed: [u8] { could_be_alone(typed, stored) == (typed == stored) }
+}
+
+pub spec fn have_one_history(names: [[u8]]) -> Bool {
+  any series: Series { fits(series, names) }
+}
+
 pub spec fn becomes(typed: [u8], series: Series, stored: [u8]) -> Bool {
   series.firmwares.size > 0
     and big5.could_be_typed(typed)
@@ -57,6 +75,9 @@ proof fn is_found(series: Series, names: [List<u8>], histories: [History]) {
 pub proof fn found_alone(name: [u8], histories: [History]) {
   require history.are_histories_of([name], histories)
   claim has_original(name) == (histories.size > 0)
+  claim every typed: [u8] {
+    could_be_alone(typed, name) == any found in histories { found.names.get(0) == some(typed) }
+  }
 
   prove every series: Series {
     if explains(series, name) { histories.size > 0 }
@@ -65,14 +86,78 @@ pub proof fn found_alone(name: [u8], histories: [History]) {
   }
 
   if histories.first() is some(found) {
-    prove found.is_true_of([name])
-    prove every series: Series {
-      if series.firmwares.size > 0 and history.leads_by(series.firmwares, found.names, [name]) {
-        has_original(name)
-      }
-    } by {
-      prove becomes(found.names[0], series, name)
-      prove explains(series, name)
+    is_possible(found, [name], 0)
+    prove has_original(name)
+    found_together([name], histories, 0)
+  }
+
+  prove every typed: [u8], series: Series {
+    if becomes(typed, series, name) { explains(series, name) and fits(series, [name]) }
+  }
+
+  prove every typed: [u8] { could_be_alone(typed, name) == could_be(typed, name, [name]) }
+}
+
+// The histories give all of a name's possible originals, and no others.
+pub proof fn found_together(names: [List<u8>], histories: [History], at: Size) {
+  require at < names.size <= Size.max_items(), history.are_histories_of(names, histories)
+  require every name in names { has_original(name) }
+  claim every typed: [u8] {
+    could_be(typed, names[at], names)
+      == any found in histories { found.names.get(at) == some(typed) }
+  }
+
+  claim if have_one_history(names) { histories.size > 0 }
+
+  prove every typed: [u8], series: Series {
+    if becomes(typed, series, names[at]) and fits(series, names) {
+      any found in histories { found.names.get(at) == some(typed) }
     }
+  } by {
+    is_found(series, names, histories)
+    escaping.unsaves(series.firmwares, typed)
+  }
+
+  prove every found in histories {
+    at < found.names.size and could_be(found.names[at], names[at], names)
+  } by {
+    is_possible(found, names, at)
+  }
+
+  prove every series: Series {
+    if fits(series, names) { histories.size > 0 }
+  } by {
+    prove explains(series, names[at])
+    is_found(series, names, histories)
+  }
+}
+
+proof fn is_possible(found: History, names: [List<u8>], at: Size) {
+  require at < names.size, found.is_true_of(names)
+  claim at < found.names.size and could_be(found.names[at], names[at], names)
+
+  prove every series: Series {
+    if series.firmwares.size > 0 and history.leads_by(series.firmwares, found.names, names) {
+      could_be(found.names[at], names[at], names)
+    }
+  } by {
+    prove every i in 0..names.size { becomes(found.names[i], series, names[i]) }
+    prove every i in 0..names.size { explains(series, names[i]) } by {
+      prove becomes(found.names[i], series, names[i])
+    }
+
+    prove fits(series, names)
+  }
+}
+
+// A name that could be its own original has no other.
+pub proof fn has_no_rival(name: [u8]) {
+  require name.size <= Size.max_items()
+  claim if could_be_alone(name, name) { is_undamaged(name) }
+
+  prove every own: Series, typed: [u8], rival: Series {
+    if becomes(name, own, name) and becomes(typed, rival, name) { typed == name }
+  } by {
+    escaping.comes_from_itself(own.firmwares[own.firmwares.size - 1], name, rival.firmwares, typed)
   }
 }

@@ -51,6 +51,29 @@ pub type Outcome =
   | unexplained
   | not_replayed  // The old writer disagrees with the inference.
 
+// What each outcome says of the name `stored`, in a file that holds `names`.
+pub spec fn Outcome.is_true_of(self, stored: [u8], names: [[u8]]) -> Bool {
+  match self {
+    :intact => origins.is_undamaged(stored)
+    :repaired(name) => name != stored and origins.is_only_original(name, stored, names)
+    :ambiguous(candidates) => candidates.size > 1
+      and candidates[0] != candidates[1]
+      and every typed: [u8] {
+        candidates.has(typed) == origins.could_be(typed, stored, names)
+      }
+    :conflicting(candidates) => not origins.have_one_history(names)
+      and candidates.size > 0
+      and not candidates.has(stored)
+      and every typed: [u8] {
+        candidates.has(typed) == origins.could_be_alone(typed, stored)
+      }
+    :unexplained => not origins.has_original(stored)
+    :not_replayed => any name: [u8] {
+      name != stored and origins.is_only_original(name, stored, names)
+    }
+  }
+}
+
 // Judges the name in `setting`, which was read from `line`.
 pub fn Evidence.judge(self, line: [u8], setting: PortSetting) -> Outcome {
   // A repair is only accepted once the old writer has turned it back into the damaged line.
@@ -70,12 +93,44 @@ pub fn Evidence.judge(self, line: [u8], setting: PortSetting) -> Outcome {
     }
   }
 
+  // The outcome is true of any name that the evidence was gathered from.
+  claim if @names.has(setting.name) or not origins.has_original(setting.name) {
+    result.is_true_of(setting.name, @names)
+  }
+
+  // The only reason to give up on a name with one original is that the old writer disagrees.
+  claim if result is :not_replayed {
+    Legacy.write failed _
+      or any Legacy.write(_, _) returned written { written != backup.header.bytes + line + ['\n'] }
+  }
+
   at = @positions.get(setting.name) else return :unexplained
+  proof origins.found_together(@names, @histories, at)
+  proof origins.has_no_rival(setting.name)
+
   has_history = @histories.size > 0
   originals = if has_history {
     originals_at(@histories, at)
   } else {
-    originals_at(history.infer([setting.name]), 0)
+    alone = history.infer([setting.name])
+    proof origins.found_alone(setting.name, alone)
+    originals_at(alone, 0)
+  }
+
+  prove every typed: [u8] {
+    originals.has(typed)
+      == if has_history {
+        origins.could_be(typed, setting.name, @names)
+      } else {
+        origins.could_be_alone(typed, setting.name)
+      }
+  }
+
+  prove if originals.has(setting.name) { origins.is_undamaged(setting.name) }
+
+  prove if originals.has(setting.name) { originals == [setting.name] } by {
+    prove every name in originals { origins.could_be_alone(name, setting.name) }
+    prove originals[0] == setting.name and originals[originals.size - 1] == setting.name
   }
 
   if originals == [setting.name] { return :intact }
@@ -90,6 +145,13 @@ pub fn Evidence.judge(self, line: [u8], setting: PortSetting) -> Outcome {
 
 fn originals_at(histories: [History], at: Size) -> List<List<u8>> {
   claim every found in histories { at < found.names.size and result.has(found.names[at]) }
+  claim every name in result {
+    any found in histories { found.names.get(at) == some(name) }
+  }
+
+  claim every i in 0..result.size {
+    every j in 0..i { result[j] != result[i] }
+  }
 
   var originals = List<List<u8>>()
   for found in histories { originals.push_unique(found.names[at]) }

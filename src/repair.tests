@@ -36,3 +36,27 @@ test "a name that no saves explain doesn't block the others" {
 test "names with no history in common aren't repaired" {
   expect outcome([`許\`, `蓋\`, `功\\\`]) == :conflicting([encoded("許")])
 }
+
+type RefusingWriter {}
+
+RefusingWriter is Legacy {
+  fn write(self, _settings: [PortSetting], _saves: [legacy.Firmware]) -> List<u8> {
+    fail legacy.NameRefused {}
+  }
+
+  fn read(self, _backup: [u8]) -> List<legacy.OldReading> { [] }
+}
+
+test "a repair is refused if the old writer won't take the name" with Legacy = RefusingWriter {} {
+  expect outcome([`成功\\`]) == :not_replayed
+}
+
+test "without one history, an undamaged name is still intact, and a damaged one has all its originals" {
+  expect outcome(["許", "四"]) == :intact
+  expect outcome([`功\|`, `許\`]) == :conflicting([encoded("功|"), encoded("四")])
+}
+
+test "a name that every history agrees on is resolved, though its neighbor isn't" {
+  expect outcome(["許", `功\|`]) == :intact
+  expect outcome([`功\|`, "許"]) is :ambiguous(_)
+}
