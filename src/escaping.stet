@@ -140,3 +140,22 @@ pub proof fn comes_from_itself(keeper: Firmware, name: [u8], firmwares: [Firmwar
     comes_from_itself(keeper, name, firmwares[..firmwares.size - 1], other)
   }
 }
+
+pub proof fn leaves_alone(firmwares: [Firmware], name: [u8]) {
+  require not name.has('\\'), not name.has('|')
+  claim saved(firmwares, name) == name
+
+  if firmwares.last() is some(last) {
+    escapes_nothing(last, name, false)
+    leaves_alone(firmwares[..firmwares.size - 1], name)
+  }
+}
+
+proof fn escapes_nothing(firmware: Firmware, name: [u8], is_second: Bool) {
+  require not name.has('\\'), not name.has('|')
+  claim escaped(firmware, name, is_second) == name
+
+  if name.first() is some(byte) {
+    escapes_nothing(firmware, name[1..], not is_second and big5.is_lead(byte))
+  }
+}

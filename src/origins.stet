@@ -23,6 +23,10 @@ pub spec fn is_undamaged(stored: [u8]) -> Bool {
   every typed: [u8] { could_be_alone(typed, stored) == (typed == stored) }
 }
 
+pub spec fn is_plain(name: [u8]) -> Bool {
+  big5.could_be_typed(name) and every byte in name { byte is not '\\' | '|' }
+}
+
 pub spec fn have_one_history(names: [[u8]]) -> Bool {
   any series: Series { fits(series, names) }
 }
@@ -35,7 +39,7 @@ pub spec fn becomes(typed: [u8], series: Series, stored: [u8]) -> Bool {
 
 // A name that no saves could have produced has no say in the file's history.
 pub spec fn fits(series: Series, names: [[u8]]) -> Bool {
-  every name in names {
+  series.firmwares.size > 0 and every name in names {
     if has_original(name) { explains(series, name) }
   }
 }
@@ -159,5 +163,46 @@ pub proof fn has_no_rival(name: [u8]) {
     if becomes(name, own, name) and becomes(typed, rival, name) { typed == name }
   } by {
     escaping.comes_from_itself(own.firmwares[own.firmwares.size - 1], name, rival.firmwares, typed)
+  }
+}
+
+// No save changes a plain name, so it fits every history.
+pub proof fn plain_says_nothing(name: [u8]) {
+  require name.size <= Size.max_items(), is_plain(name)
+  claim is_undamaged(name)
+  claim every series: Series {
+    if series.firmwares.size > 0 { explains(series, name) }
+  }
+
+  prove every series: Series {
+    if series.firmwares.size > 0 { becomes(name, series, name) }
+  } by {
+    escaping.leaves_alone(series.firmwares, name)
+  }
+
+  prove becomes(name, Series { firmwares: [:v1] }, name)
+
+  has_no_rival(name)
+}
+
+// The same saves fit both lists of names.
+pub spec fn say_the_same(names: [[u8]], others: [[u8]]) -> Bool {
+  every series: Series { fits(series, names) == fits(series, others) }
+}
+
+pub proof fn lose_nothing(kept: [List<u8>], names: [List<u8>]) {
+  require every name in names { name.size <= Size.max_items() }
+  require every name in kept { names.has(name) }
+  require every name in names { kept.has(name) or is_plain(name) or not has_original(name) }
+  claim say_the_same(kept, names)
+
+  prove every series: Series {
+    if fits(series, kept) { fits(series, names) }
+  } by {
+    prove every name in names {
+      if is_plain(name) { explains(series, name) }
+    } by {
+      plain_says_nothing(name)
+    }
   }
 }

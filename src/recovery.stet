@@ -3,6 +3,7 @@ import ./backup { Line }
 import ./big5
 import ./history { Save }
 import ./legacy { Legacy, PortSetting }
+import ./origins
 import ./repair { Evidence, Outcome }
 
 pub type Finding =
@@ -16,15 +17,61 @@ pub data Entry { line_number: Int, finding: Finding }
 // `histories` has each series of saves that fits the file.
 pub data Recovery { histories: List<List<Save>>, entries: List<Entry> }
 
+spec fn names_in(lines: [Line]) -> [[u8]] { lines.filter_map(line => line.setting?.name) }
+
+// What each finding says of its line, in a file that holds `names`.
+spec fn Finding.is_true_of(self, line: Line, names: [[u8]]) -> Bool {
+  match self {
+    :plain(stored) | :disputed(stored, _) => line.setting == some(stored)
+      and origins.is_plain(stored.name)
+      and origins.is_undamaged(stored.name)
+    :suspect(stored, outcome) => line.setting == some(stored)
+      and not origins.is_plain(stored.name)
+      and outcome.is_true_of(stored.name, names)
+    :malformed(bytes) => line.setting is none and bytes == line.bytes
+  }
+}
+
+pub spec fn Recovery.is_true_of(self, lines: [Line]) -> Bool {
+  @entries.size == lines.size and every index, entry in @entries {
+    entry.line_number == lines[index].number
+      and entry.finding.is_true_of(lines[index], names_in(lines))
+  }
+}
+
 pub fn recover(file: [u8]) -> Recovery {
+  claim fails == not file.starts_with(backup.header)
+
+  // Each line has one entry, whose finding is true given all of the names in the file.
+  claim if succeeds { result.is_true_of(backup.parse(file)) }
+
   lines = backup.parse(file)
   old_readings = Map.of(Legacy.read(file), reading => (reading.line_number, reading.setting))
   evidence =
     Evidence.gather(lines.filter_map(line => line.setting?.name).filter(name => not is_plain(name)))
+  spec names = names_in(lines)
+  prove every name in names {
+    evidence.names.has(name) or origins.is_plain(name) or not origins.has_original(name)
+  }
+
+  proof origins.lose_nothing(evidence.names, names)
+  prove every line in lines { is_covered(line, evidence.names) } by {
+    if line.setting is some(stored) { prove names.has(stored.name) }
+  }
+
   entries = lines.map(line => Entry {
     line_number: line.number,
     finding: examine(line, old_readings.get(line.number), evidence),
   })
+
+  prove every index, entry in entries {
+    entry.line_number == lines[index].number
+      and entry.finding.is_true_of(lines[index], evidence.names)
+  }
+
+  prove every index, entry in entries { entry.finding.is_true_of(lines[index], names) } by {
+    stays_true(entry.finding, lines[index], evidence.names, names)
+  }
 
   Recovery { histories: evidence.histories.map(found => found.saves), entries }
 }
@@ -35,16 +82,28 @@ fn examine(line: Line, old_reading: PortSetting?, evidence: Evidence) -> Finding
     result == if old_reading == stored { :plain(stored) } else { :disputed(stored, old_reading) }
   }
 
+  claim if is_covered(line, evidence.names) { result.is_true_of(line, evidence.names) }
+
   setting = line.setting else return :malformed(line.bytes)
   if not is_plain(setting.name) {
     return :suspect(setting, evidence.judge(line.bytes, setting))
   }
 
+  proof origins.plain_says_nothing(setting.name)
+
   if old_reading == setting { :plain(setting) } else { :disputed(setting, old_reading) }
+}
+
+// The line's name is among `names`, if it says anything about the saves.
+spec fn is_covered(line: Line, names: [[u8]]) -> Bool {
+  stored = line.setting else return true
+  names.has(stored.name) or origins.is_plain(stored.name) or not origins.has_original(stored.name)
 }
 
 // A plain name has no byte that any firmware escapes, so it says nothing about the saves.
 fn is_plain(name: [u8]) -> Bool {
+  claim result == origins.is_plain(name)
+
   not name.has('\\') and not name.has('|') and big5.is_typeable(name)
 }
 
@@ -66,5 +125,18 @@ pub fn Finding.recovered(self) -> PortSetting? {
     :suspect(setting, :repaired(name)) => PortSetting { ..setting, name }
     :plain(setting) | :disputed(setting, _) | :suspect(setting, _) => setting
     :malformed(_) => none
+  }
+}
+
+proof fn stays_true(finding: Finding, line: Line, kept: [[u8]], names: [[u8]]) {
+  require finding.is_true_of(line, kept), origins.say_the_same(kept, names)
+  claim finding.is_true_of(line, names)
+
+  if finding is :suspect(stored, _) {
+    prove every typed: [u8] {
+      origins.could_be(typed, stored.name, kept) == origins.could_be(typed, stored.name, names)
+    }
+
+    prove origins.have_one_history(kept) == origins.have_one_history(names)
   }
 }
