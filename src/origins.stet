@@ -2,7 +2,7 @@
 // saves forward, and don't depend on how the search works. None of this is built.
 import ./big5
 import ./escaping
-import ./history { History, Series }
+import ./history { History, Save, Series }
 
 // `typed` is a possible original of `stored`, in a file that holds `names`.
 pub spec fn could_be(typed: [u8], stored: [u8], names: [[u8]]) -> Bool {
@@ -29,6 +29,14 @@ pub spec fn is_plain(name: [u8]) -> Bool {
 
 pub spec fn have_one_history(names: [[u8]]) -> Bool {
   any series: Series { fits(series, names) }
+}
+
+pub spec fn are_saves_of(names: [[u8]], histories: [List<Save>]) -> Bool {
+  (histories.size > 0) == have_one_history(names) and every saves in histories {
+    every series: Series {
+      if history.is_choice(series.firmwares, saves) { fits(series, names) }
+    }
+  }
 }
 
 pub spec fn becomes(typed: [u8], series: Series, stored: [u8]) -> Bool {
@@ -145,12 +153,44 @@ proof fn is_possible(found: History, names: [List<u8>], at: Size) {
       could_be(found.names[at], names[at], names)
     }
   } by {
-    prove every i in 0..names.size { becomes(found.names[i], series, names[i]) }
-    prove every i in 0..names.size { explains(series, names[i]) } by {
-      prove becomes(found.names[i], series, names[i])
-    }
+    explains_each(series, found, names)
+  }
+}
 
-    prove fits(series, names)
+proof fn explains_each(series: Series, found: History, names: [List<u8>]) {
+  require found.is_true_of(names), series.firmwares.size > 0
+  require history.leads_by(series.firmwares, found.names, names)
+  claim every i in 0..names.size { becomes(found.names[i], series, names[i]) }
+  claim fits(series, names)
+
+  prove every i in 0..names.size { explains(series, names[i]) } by {
+    prove becomes(found.names[i], series, names[i])
+  }
+}
+
+pub proof fn found_saves(names: [List<u8>], histories: [History]) {
+  require names.size <= Size.max_items(), history.are_histories_of(names, histories)
+  require every name in names { has_original(name) }
+  claim are_saves_of(names, histories.map(found => found.saves))
+
+  prove every found in histories {
+    every series: Series {
+      if history.is_choice(series.firmwares, found.saves) { fits(series, names) }
+    }
+  } by {
+    explains_each(series, found, names)
+  }
+
+  prove every series: Series {
+    if fits(series, names) { histories.size > 0 }
+  } by {
+    is_found(series, names, histories)
+  }
+
+  if histories.first() is some(found) {
+    firsts = Series { firmwares: found.saves.map(save => save[0]) }
+    prove history.is_choice(firsts.firmwares, found.saves)
+    prove fits(firsts, names)
   }
 }
 

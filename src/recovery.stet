@@ -2,7 +2,7 @@
 import ./backup { Line }
 import ./big5
 import ./history { Save }
-import ./legacy { Legacy, PortSetting }
+import ./legacy { Legacy, OldReading, PortSetting }
 import ./origins
 import ./repair { Evidence, Outcome }
 
@@ -32,6 +32,15 @@ spec fn Finding.is_true_of(self, line: Line, names: [[u8]]) -> Bool {
   }
 }
 
+spec fn were_replayed(entries: [Entry], lines: [Line], histories: [List<Save>]) -> Bool {
+  entries.size <= lines.size and every index, entry in entries {
+    if entry.finding is :suspect(stored, :repaired(name)) {
+      histories.size > 0
+        and repair.was_replayed(PortSetting { ..stored, name }, histories[0], lines[index].bytes)
+    }
+  }
+}
+
 pub spec fn Recovery.is_true_of(self, lines: [Line]) -> Bool {
   @entries.size == lines.size and every index, entry in @entries {
     entry.line_number == lines[index].number
@@ -44,6 +53,27 @@ pub fn recover(file: [u8]) -> Recovery {
 
   // Each line has one entry, whose finding is true given all of the names in the file.
   claim if succeeds { result.is_true_of(backup.parse(file)) }
+
+  // Each history fits the file, with any choice of its firmwares, and there's one if any fits.
+  claim if succeeds {
+    origins.are_saves_of(names_in(backup.parse(file)), result.histories)
+  }
+
+  // A plain name passes only if the old reader found the same setting on the same line.
+  claim if succeeds {
+    any Legacy.read(bytes) returned readings {
+      bytes == file and every entry in result.entries {
+        if entry.finding is :plain(setting) {
+          readings.has(OldReading { line_number: entry.line_number, setting })
+        }
+      }
+    }
+  }
+
+  // The old writer has turned each repair back into its line, by the first history's saves.
+  claim if succeeds {
+    were_replayed(result.entries, backup.parse(file), result.histories)
+  }
 
   lines = backup.parse(file)
   old_readings = Map.of(Legacy.read(file), reading => (reading.line_number, reading.setting))
@@ -59,10 +89,25 @@ pub fn recover(file: [u8]) -> Recovery {
     if line.setting is some(stored) { prove names.has(stored.name) }
   }
 
-  entries = lines.map(line => Entry {
-    line_number: line.number,
-    finding: examine(line, old_readings.get(line.number), evidence),
-  })
+  histories = evidence.histories.map(found => found.saves)
+  var entries = List<Entry>()
+  entries.reserve(lines.size)
+  for done, line in lines {
+    invariant entries.size == done
+    invariant every index, entry in entries {
+      entry.line_number == lines[index].number
+        and entry.finding.is_true_of(lines[index], evidence.names)
+    }
+
+    invariant every entry in entries {
+      if entry.finding is :plain(setting) { old_readings.get(entry.line_number) == some(setting) }
+    }
+
+    invariant were_replayed(entries, lines, histories)
+
+    finding = examine(line, old_readings.get(line.number), evidence)
+    entries.push(Entry { line_number: line.number, finding })
+  }
 
   prove every index, entry in entries {
     entry.line_number == lines[index].number
@@ -73,7 +118,9 @@ pub fn recover(file: [u8]) -> Recovery {
     stays_true(entry.finding, lines[index], evidence.names, names)
   }
 
-  Recovery { histories: evidence.histories.map(found => found.saves), entries }
+  proof origins.found_saves(evidence.names, evidence.histories)
+
+  Recovery { histories, entries }
 }
 
 fn examine(line: Line, old_reading: PortSetting?, evidence: Evidence) -> Finding {
@@ -83,6 +130,15 @@ fn examine(line: Line, old_reading: PortSetting?, evidence: Evidence) -> Finding
   }
 
   claim if is_covered(line, evidence.names) { result.is_true_of(line, evidence.names) }
+
+  claim if result is :suspect(stored, :repaired(name)) {
+    evidence.histories.size > 0
+      and repair.was_replayed(
+        PortSetting { ..stored, name },
+        evidence.histories[0].saves,
+        line.bytes,
+      )
+  }
 
   setting = line.setting else return :malformed(line.bytes)
   if not is_plain(setting.name) {

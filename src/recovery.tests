@@ -1,4 +1,4 @@
-import ./legacy { Firmware, OldReading }
+import ./legacy { Firmware }
 import ./samples { Piece, Saves, encoded, spelled, stored_after }
 
 fn findings(file: [u8]) -> List<Finding> { recover(file).entries.map(entry => entry.finding) }
@@ -127,4 +127,14 @@ test "whenever ports were named, a name is only repaired wrongly if it's ambiguo
       expect finding.recovered() == named(spelled(ports[index].0))
     }
   }
+}
+
+test "the old reader has to agree on a plain name's line, port and VLAN too" {
+  (line_number, setting) = each(
+    (3, named("a")),
+    (2, PortSetting { ..named("a"), number: 2 }),
+    (2, PortSetting { ..named("a"), vlan: 2 }),
+  )
+  Legacy.read.answer_next([OldReading { line_number, setting }])
+  expect findings("#PORTS\n1|a|1\n") is [:disputed(_, _)]
 }

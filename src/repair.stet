@@ -1,6 +1,6 @@
 // Decides what to do with a name that may be damaged.
 import ./backup
-import ./history { History }
+import ./history { History, Save }
 import ./legacy { Legacy, PortSetting }
 import ./origins
 
@@ -74,15 +74,20 @@ pub spec fn Outcome.is_true_of(self, stored: [u8], names: [[u8]]) -> Bool {
   }
 }
 
+// The old writer has turned `typed` into `line`, with the first firmware of each save.
+pub spec fn was_replayed(typed: PortSetting, saves: [Save], line: [u8]) -> Bool {
+  any Legacy.write(settings, firmwares) returned written {
+    settings == [typed]
+      and firmwares == saves.map(save => save[0])
+      and written == backup.header.bytes + line + ['\n']
+  }
+}
+
 // Judges the name in `setting`, which was read from `line`.
 pub fn Evidence.judge(self, line: [u8], setting: PortSetting) -> Outcome {
   // A repair is only accepted once the old writer has turned it back into the damaged line.
   claim if result is :repaired(name) {
-    any Legacy.write(settings, saves) returned written {
-      settings == [PortSetting { ..setting, name }]
-        and saves == @histories[0].saves.map(save => save[0])
-        and written == backup.header.bytes + line + ['\n']
-    }
+    @histories.size > 0 and was_replayed(PortSetting { ..setting, name }, @histories[0].saves, line)
   }
 
   // Whatever could have been typed, a repair gives that name. So a name with several possible
