@@ -184,6 +184,28 @@ pub fn Finding.recovered(self) -> PortSetting? {
   }
 }
 
+// Nobody is handed a wrong name as resolved. Say that `typed` went through the saves in `series`.
+// Then it's the name that's recovered, if those saves fit the file's other names too, or if nothing
+// else could have left these bytes. Otherwise it may not be (rule 4 in NOTES.md).
+pub proof fn gives_what_was_typed(
+  finding: Finding,
+  line: Line,
+  names: [[u8]],
+  typed: PortSetting,
+  series: history.Series,
+) {
+  require finding.is_true_of(line, names), finding.status() != :unresolved
+  claim if line.setting is some(stored)
+      and stored.number == typed.number
+      and stored.vlan == typed.vlan
+      and origins.becomes(typed.name, series, stored.name)
+      and (origins.fits(series, names) or every other: [u8] {
+        if origins.could_be_alone(other, stored.name) { other == typed.name }
+      }) {
+    finding.recovered() == some(typed)
+  }
+}
+
 proof fn stays_true(finding: Finding, line: Line, kept: [[u8]], names: [[u8]]) {
   require finding.is_true_of(line, kept), origins.say_the_same(kept, names)
   claim finding.is_true_of(line, names)
