@@ -27,6 +27,26 @@ const exit_output_lost: u8 = 3
 
 // Prints one file's results and returns its exit code. It only fails if it can't print.
 fn process(file: cli.File, names_only: Bool) -> u8 {
+  // It recovers just what it read from the file.
+  claim before recovery.recover(contents) { io.read(file.path()) returned contents }
+  claim after io.read(_) returned contents { recovery.recover(contents) called }
+
+  // `--names` prints each entry's row, and nothing else.
+  claim if succeeds and names_only {
+    every recovery.recover(_) returned recovered {
+      io.printed() == recovered.entries.flat_map(entry => report.row_for(entry.finding))
+    }
+  }
+
+  // The code is 0 just when the file was read, and every name is plain, intact or repaired.
+  claim if succeeds {
+    (result == 0) == any recovery.recover(_) returned recovered {
+      every entry in recovered.entries {
+        entry.finding is :plain(_) | :suspect(_, :intact | :repaired(_))
+      }
+    }
+  }
+
   bytes = io.read(file.path()) catch e { return io.report(exit_unreadable, "big5-repair: {e}") }
   found = recovery.recover(bytes) catch backup.NotABackup(_) {
     return io.report(

@@ -87,3 +87,16 @@ test "--names prints bytes, and leaves an unresolved name as it's stored" with s
     expect run_command("--names in in").exit_code == 2
   })
 }
+
+test "--names changes a repaired name, and none of any kind that's unresolved" with scenarios {
+  (records, rows): (List<Str>, Str) = each(
+    ([`7|許\|20`, `8|a\b|30`], "7\trepaired\t許\n8\tunresolved\ta\\b\n"),
+    ([`7|許\|20`, `7|蓋\\\|30`], "7\tunresolved\t許\\\n7\tunresolved\t蓋\\\\\\\n"),
+    ([`x\`, "7|a|20", ""], "-\tunresolved\t\n7\tunresolved\ta\n-\tunresolved\t\n"),
+  )
+  with_backup(records, () => {
+    command = start_command("--names in")
+    expect command.wait_for_exit(1m) == 1
+    expect command.stdout_bytes() == encoded(rows)
+  })
+}

@@ -5,15 +5,36 @@ import ./legacy { PortSetting }
 import ./recovery { Finding, Recovery, Status }
 import ./repair { Outcome }
 
+// Only a repaired name differs from the one that's stored.
+pub spec fn row_for(finding: Finding) -> [u8] {
+  match finding {
+    :plain(stored) => row(stored.number, "plain", stored.name)
+    :suspect(stored, :intact) => row(stored.number, "intact", stored.name)
+    :suspect(stored, :repaired(name)) => row(stored.number, "repaired", name)
+    :suspect(stored, _) | :disputed(stored, _) => row(stored.number, "unresolved", stored.name)
+    :malformed(_) => "-\tunresolved\t\n"
+  }
+}
+
+spec fn row(number: u16, status: [u8], name: [u8]) -> [u8] {
+  decimal(number) + ['\t'] + status + ['\t'] + name + ['\n']
+}
+
 // A row for each entry. The name comes last, since an unresolved one may hold any byte but LF.
 pub fn name_rows(found: Recovery) -> List<u8> {
-  found.entries.flat_map(entry => {
-    status = entry.finding.status().name
-    match entry.finding.recovered() {
-      some(setting) => concat(["{setting.number}\t{status}\t", setting.name, "\n"])
-      none => concat(["-\t{status}\t\n"])
-    }
-  })
+  claim result == found.entries.flat_map(entry => row_for(entry.finding))
+
+  found.entries.flat_map(entry => name_row(entry.finding))
+}
+
+fn name_row(finding: Finding) -> List<u8> {
+  claim result == row_for(finding)
+
+  status = finding.status().name
+  match finding.recovered() {
+    some(setting) => concat(["{setting.number}\t{status}\t", setting.name, "\n"])
+    none => concat(["-\t{status}\t\n"])
+  }
 }
 
 // The result is all printable ASCII, whatever the backup held.
@@ -42,6 +63,11 @@ fn describe_saves(saves: [Save]) -> Text {
 }
 
 fn describe_finding(finding: Finding) -> Text {
+  // Whatever was found, the port is first shown as it's stored.
+  claim if finding is :plain(stored) | :disputed(stored, _) | :suspect(stored, _) {
+    result.starts_with(describe_setting(stored))
+  }
+
   match finding {
     :plain(setting) => describe_setting(setting)
     :disputed(setting, none) => "{describe_setting(setting)} is missed by the old reader"
