@@ -18,7 +18,6 @@ pub fn parse(file: [u8]) -> List<Line> {
   var lines = List<Line>()
   while not rest.is_empty() {
     invariant parts_of(file) == lines.map(line => line.bytes) + rest.parts('\n')
-    invariant every index, line in lines { is_line_of(file, index, line) }
 
     (bytes, after) = rest.cut('\n')
 
@@ -59,7 +58,6 @@ fn parse_record(line: [u8]) -> PortSetting? {
   // Every record is read, with its own port, name and VLAN, and nothing else is.
   claim if result is some(setting) { is_record(line, setting) } by {
     if find_separators(line) is some((left, right)) {
-      prove line == line[..left + 1] + line[left + 1..right] + line[right..]
       big5.reads_alone(line[..left + 1], line[left + 1..right], line[right..], right - left - 1)
     }
   }
@@ -117,21 +115,10 @@ fn parse_number(digits: [u8]) -> u16? {
   claim if result is some(number) { digits == decimal(number) } by { one_decimal(digits) }
   claim every number: u16 {
     if digits == decimal(number) { result == some(number) }
-  } by {
-    decimal_back(number)
-    spelled_in_digits(number)
   }
 
   if digits.size > 1 and digits[0] == '0' { return none }
   u16.of(try digits.parse_digits(10))
-}
-
-proof fn spelled_in_digits(number: Int) {
-  require number >= 0
-  claim decimal(number).size > 0 and every digit in decimal(number) { '0' <= digit <= '9' }
-  claim if decimal(number)[0] == '0' { number == 0 }
-
-  if number >= 10 { spelled_in_digits(number / 10) }
 }
 
 // A number holds no `|` and no half of a character, so it can't move a separator.
@@ -145,8 +132,6 @@ proof fn splits_at_the_name(line: [u8], setting: PortSetting) {
     and line[left + 1..right] == setting.name
     and line[right + 1..] == decimal(setting.vlan)
 
-  spelled_in_digits(setting.number)
-  spelled_in_digits(setting.vlan)
   big5.reads_alone(
     decimal(setting.number) + ['|'],
     setting.name,

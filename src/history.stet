@@ -24,6 +24,7 @@ pub fn infer(stored: [List<u8>]) -> List<History> {
 
   var histories = List<History>(), names = copy stored, saves = List<Save>()
   while undo_save(names) is some(undone) {
+    // The saves that have been undone lead from `names` back to `stored`.
     invariant always_lead(saves, names, stored)
     invariant every found in histories { found.is_true_of(stored) }
     invariant if saves.size > 0 and all_typeable(names) {
@@ -175,7 +176,6 @@ proof fn has_last_save(stored: [List<u8>]) {
     last = series.firmwares.size - 1
     before = typed.map(name => escaping.saved(series.firmwares[..last], name))
     prove saves_as(series.firmwares[last], before, stored)
-    prove every i in 0..before.size { before[i].size <= stored[i].size }
   }
 }
 
@@ -221,8 +221,6 @@ proof fn step_back_by(
       false,
     )
   }
-
-  prove leads_by(older.firmwares, typed, earlier)
 
   if last > 0 and earlier == stored {
     step_back_by(firmwares[..last], typed, firmware, earlier, stored)

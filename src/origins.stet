@@ -72,16 +72,12 @@ proof fn is_found(series: Series, names: [List<u8>], histories: [History]) {
   prove every i in 0..names.size {
     becomes(originals[i], series, names[i]) and originals[i].size <= Size.max_items()
   } by {
-    prove explains(series, names[i])
     prove every typed: [u8] {
       if becomes(typed, series, names[i]) { originals[i] == typed }
     } by {
       escaping.unsaves(series.firmwares, typed)
     }
   }
-
-  prove history.leads_by(series.firmwares, originals, names)
-  prove history.is_original(originals, names)
 }
 
 pub proof fn found_alone(name: [u8], histories: [History]) {
@@ -97,17 +93,7 @@ pub proof fn found_alone(name: [u8], histories: [History]) {
     is_found(series, [name], histories)
   }
 
-  if histories.first() is some(found) {
-    is_possible(found, [name], 0)
-    prove has_original(name)
-    found_together([name], histories, 0)
-  }
-
-  prove every typed: [u8], series: Series {
-    if becomes(typed, series, name) { explains(series, name) and fits(series, [name]) }
-  }
-
-  prove every typed: [u8] { could_be_alone(typed, name) == could_be(typed, name, [name]) }
+  if histories.first() is some(found) { found_together([name], histories, 0) }
 }
 
 // The histories give all of a name's possible originals, and no others.
@@ -135,37 +121,11 @@ pub proof fn found_together(names: [List<u8>], histories: [History], at: Size) {
   } by {
     is_possible(found, names, at)
   }
-
-  prove every series: Series {
-    if fits(series, names) { histories.size > 0 }
-  } by {
-    prove explains(series, names[at])
-    is_found(series, names, histories)
-  }
 }
 
 proof fn is_possible(found: History, names: [List<u8>], at: Size) {
   require at < names.size, found.is_true_of(names)
   claim at < found.names.size and could_be(found.names[at], names[at], names)
-
-  prove every series: Series {
-    if series.firmwares.size > 0 and history.leads_by(series.firmwares, found.names, names) {
-      could_be(found.names[at], names[at], names)
-    }
-  } by {
-    explains_each(series, found, names)
-  }
-}
-
-proof fn explains_each(series: Series, found: History, names: [List<u8>]) {
-  require found.is_true_of(names), series.firmwares.size > 0
-  require history.leads_by(series.firmwares, found.names, names)
-  claim every i in 0..names.size { becomes(found.names[i], series, names[i]) }
-  claim fits(series, names)
-
-  prove every i in 0..names.size { explains(series, names[i]) } by {
-    prove becomes(found.names[i], series, names[i])
-  }
 }
 
 pub proof fn found_saves(names: [List<u8>], histories: [History]) {
@@ -177,20 +137,12 @@ pub proof fn found_saves(names: [List<u8>], histories: [History]) {
     every series: Series {
       if history.is_choice(series.firmwares, found.saves) { fits(series, names) }
     }
-  } by {
-    explains_each(series, found, names)
   }
 
   prove every series: Series {
     if fits(series, names) { histories.size > 0 }
   } by {
     is_found(series, names, histories)
-  }
-
-  if histories.first() is some(found) {
-    firsts = Series { firmwares: found.saves.map(save => save[0]) }
-    prove history.is_choice(firsts.firmwares, found.saves)
-    prove fits(firsts, names)
   }
 }
 

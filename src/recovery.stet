@@ -94,24 +94,15 @@ pub fn recover(file: [u8]) -> Recovery {
   entries.reserve(lines.size)
   for done, line in lines {
     invariant entries.size == done
+
+    // Findings are made from the evidence. `stays_true` carries them over to all of the names.
     invariant every index, entry in entries {
       entry.line_number == lines[index].number
         and entry.finding.is_true_of(lines[index], evidence.names)
     }
 
-    invariant every entry in entries {
-      if entry.finding is :plain(setting) { old_readings.get(entry.line_number) == some(setting) }
-    }
-
-    invariant were_replayed(entries, lines, histories)
-
     finding = examine(line, old_readings.get(line.number), evidence)
     entries.push(Entry { line_number: line.number, finding })
-  }
-
-  prove every index, entry in entries {
-    entry.line_number == lines[index].number
-      and entry.finding.is_true_of(lines[index], evidence.names)
   }
 
   prove every index, entry in entries { entry.finding.is_true_of(lines[index], names) } by {
@@ -209,12 +200,4 @@ pub proof fn gives_what_was_typed(
 proof fn stays_true(finding: Finding, line: Line, kept: [[u8]], names: [[u8]]) {
   require finding.is_true_of(line, kept), origins.say_the_same(kept, names)
   claim finding.is_true_of(line, names)
-
-  if finding is :suspect(stored, _) {
-    prove every typed: [u8] {
-      origins.could_be(typed, stored.name, kept) == origins.could_be(typed, stored.name, names)
-    }
-
-    prove origins.have_one_history(kept) == origins.have_one_history(names)
-  }
 }

@@ -22,15 +22,8 @@ pub fn Evidence.gather(stored: [List<u8>]) -> Evidence {
   }
 
   var names = List<List<u8>>(), positions = Map<List<u8>, Size>()
-  for index, name in stored {
-    invariant every kept in names {
-      stored.has(kept) and positions.has(kept) and origins.has_original(kept)
-    }
-
+  for name in stored {
     invariant every kept, at in positions { at < names.size and names[at] == kept }
-    invariant every seen in stored[..index] {
-      if origins.has_original(seen) { names.has(seen) }
-    }
 
     if positions.has(name) { continue }
     alone = history.infer([name])
@@ -130,8 +123,6 @@ pub fn Evidence.judge(self, line: [u8], setting: PortSetting) -> Outcome {
         origins.could_be_alone(typed, setting.name)
       }
   }
-
-  prove if originals.has(setting.name) { origins.is_undamaged(setting.name) }
 
   prove if originals.has(setting.name) { originals == [setting.name] } by {
     prove every name in originals { origins.could_be_alone(name, setting.name) }
