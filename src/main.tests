@@ -70,6 +70,16 @@ test "each file has its own history, and a bad file doesn't stop the rest" with 
   })
 }
 
+// Both hold 會議室, after one save under v3 and after two.
+test "backups that were joined into one file are refused" with scenarios {
+  with_backup(["1|愧|議室|1", "#PORTS", `1|愧\|議室|1`], () => {
+    expect run_command(each("in", "--names in")) == CommandResult {
+      exit_code: 2,
+      stderr: "big5-repair: in: more than one backup, so split it before each #PORTS\n",
+    }
+  })
+}
+
 test "lost output has its own exit code" with scenarios {
   with_backup([], () => {
     command = start_command("in")
