@@ -100,6 +100,28 @@ fn recovered_names(file: [u8]) -> List<List<u8>> {
   findings(file).filter_map(finding => finding.recovered()?.name)
 }
 
+// The first may have been cut short, so that the second begins in the middle of a line.
+test "however two backups are joined, neither causes a wrong repair in the other" {
+  typed = ["四", "功", "|", "功|"].map(text => encoded(text))
+  var backups = List<(List<u8>, List<u8>)>()
+  for name in typed {
+    for saves in sequences(Firmware.all, 2) { backups.push((name, written([name], saves))) }
+  }
+
+  for (first_name, first) in backups {
+    for (second_name, second) in backups {
+      for tail in ["", "2", "2|a", "2|a|1"] {
+        found = findings(concat([first, tail, second])) catch backup.NotABackup(_) { continue }
+        for index, finding in found {
+          if finding.status() == :repaired {
+            expect finding.recovered() == named(if index == 0 { first_name } else { second_name })
+          }
+        }
+      }
+    }
+  }
+}
+
 // These two show where rule 4 in NOTES.md stops. Each file is also one that had no rename.
 test "a port that's named between saves can cause a wrong repair of another" {
   file =
