@@ -41,5 +41,7 @@ SPEC.md gives no file format and no firmware, so the old module in legacy/ defin
   leading zero. Any other line, even a blank one, is unresolved. `--names` gives it `-` for a port
   and no name.
 - A file whose line ends were changed to CR LF isn't a backup.
+- A file with a second `#PORTS` and LF, even in the middle of a line, is several backups that were
+  joined. It's refused whole, since each has its own history.
 - A port that appears twice is listed twice.
 - A file that can't be read doesn't stop the others, and the exit code is the highest of theirs.

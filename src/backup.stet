@@ -4,17 +4,25 @@ import ./legacy { PortSetting }
 
 pub const header = "#PORTS\n"
 
-pub data NotABackup {}
+pub table NotABackup | message: LogLine {
+  no_header          | "not a backup, which begins with #PORTS and LF"
+  second_header      | "more than one backup, so split it before each #PORTS"
+}
 
 // `bytes` has no LF. `setting` is none unless the line is a whole record.
 pub data Line { number: Int, bytes: List<u8>, setting: PortSetting? }
 
 // Returns every line after the header.
 pub fn parse(file: [u8]) -> List<Line> {
-  claim fails == not file.starts_with(header)
+  claim succeeds == is_one_backup(file)
   claim if succeeds { are_lines_of(file, result) }
 
-  var rest = file.strip_prefix(header) else fail NotABackup {}
+  var rest = file.strip_prefix(header) else fail NotABackup.no_header
+
+  // Each backup has its own history, so its names mustn't be taken as evidence about another's. One
+  // that was cut short puts the next header in the middle of a line.
+  if rest.contains(header) { fail NotABackup.second_header }
+
   var lines = List<Line>()
   while not rest.is_empty() {
     invariant parts_of(file) == lines.map(line => line.bytes) + rest.parts('\n')
@@ -28,6 +36,11 @@ pub fn parse(file: [u8]) -> List<Line> {
   }
 
   lines
+}
+
+// No record ends with #PORTS, so the old writer never repeats the header.
+pub spec fn is_one_backup(file: [u8]) -> Bool {
+  file.starts_with(header) and not file[header.size..].contains(header)
 }
 
 // No line is left out. What follows the last LF is a line too, unless it's empty.

@@ -30,12 +30,31 @@ test "a line that was cut short isn't a record" {
 }
 
 test "a backup begins with its header" {
-  expect parse(each("", "#PORTS", "#PORTS\r\n", "1|a|1\n")) fails NotABackup {}
+  expect parse(each("", "#PORTS", "#PORTS\r\n", "1|a|1\n")) fails :no_header
   expect parse("#PORTS\n") == []
+}
+
+test "a second header is refused, even after a line that was cut short" {
+  expect parse(concat([
+    header,
+    each("", "1|a|1\n", "1|a"),
+    header,
+    each("", "2|b|1\n"),
+  ])) fails :second_header
+}
+
+test "a port may be named #PORTS" {
+  typed = PortSetting { number: 1, name: encoded("#PORTS"), vlan: 1 }
+  expect parse(Legacy.write([typed], [:v1])).map(line => line.setting) == [some(typed)]
 }
 
 test "every line is kept, whatever it holds" (pieces: List<List<u8>>) {
   body = pieces.flat_map(piece => concat([piece, "\n"]))
+  if body.contains(header) {
+    expect parse(concat([header, body])) fails :second_header
+    return
+  }
+
   lines = parse(concat([header, body]))
   expect lines.flat_map(line => concat([line.bytes, "\n"])) == body
   for index, line in lines { expect line.number == index + 2 }

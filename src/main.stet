@@ -48,11 +48,8 @@ fn process(file: cli.File, names_only: Bool) -> u8 {
   }
 
   bytes = io.read(file.path()) catch e { return io.report(exit_unreadable, "big5-repair: {e}") }
-  found = recovery.recover(bytes) catch backup.NotABackup(_) {
-    return io.report(
-      exit_unreadable,
-      "big5-repair: {file}: not a backup, which begins with #PORTS and LF",
-    )
+  found = recovery.recover(bytes) catch backup.NotABackup(reason) {
+    return io.report(exit_unreadable, "big5-repair: {file}: {reason.message}")
   }
 
   if names_only {

@@ -49,7 +49,7 @@ pub spec fn Recovery.is_true_of(self, lines: [Line]) -> Bool {
 }
 
 pub fn recover(file: [u8]) -> Recovery {
-  claim fails == not file.starts_with(backup.header)
+  claim succeeds == backup.is_one_backup(file)
 
   // Each line has one entry, whose finding is true given all of the names in the file.
   claim if succeeds { result.is_true_of(backup.parse(file)) }

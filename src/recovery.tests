@@ -87,9 +87,13 @@ test "the originals are just those that brute force finds, for every small file"
   expect ambiguous > 0
 }
 
-test "any bytes after the header give one entry for each line" (body: List<u8>) {
+test "any bytes but a second header give one entry for each line" (body: List<u8>) {
   file = concat([encoded("#PORTS\n1|許\\|1\n2|"), body, "|1\n"])
-  expect findings(file).size == file.count(byte => byte == '\n') - 1
+  if body.contains(backup.header) {
+    expect findings(file) fails :second_header
+  } else {
+    expect findings(file).size == file.count(byte => byte == '\n') - 1
+  }
 }
 
 fn holding(stored: [List<u8>]) -> List<u8> {
@@ -111,10 +115,10 @@ test "however two backups are joined, neither causes a wrong repair in the other
   for (first_name, first) in backups {
     for (second_name, second) in backups {
       for tail in ["", "2", "2|a", "2|a|1"] {
-        found = findings(concat([first, tail, second])) catch backup.NotABackup(_) { continue }
-        for index, finding in found {
+        found = findings(concat([first, tail, second])) catch backup.NotABackup(_) { [] }
+        expect every index, finding in found {
           if finding.status() == :repaired {
-            expect finding.recovered() == named(if index == 0 { first_name } else { second_name })
+            finding.recovered() == named(if index == 0 { first_name } else { second_name })
           }
         }
       }
