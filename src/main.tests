@@ -1,4 +1,5 @@
 // These tests run the real main, and the real C code, on a simulated machine.
+import system
 import server/scenarios { CommandResult, run_command, start_command, write_file }
 import ./samples { encoded }
 
@@ -67,6 +68,20 @@ test "each file has its own history, and a bad file doesn't stop the rest" with 
 
     expect run_command("in older").exit_code == 0
     expect run_command("").exit_code == 2
+  })
+}
+
+test "a report says which file it's for, even if that has a Big5 name" with scenarios {
+  (name, shown): (List<u8>, Str) = each(
+    (copy "會.bak".bytes, "會.bak"),
+    (concat([[0xa4, 0xad, 0xbc, 0xd3], ".bak"]), `\x{a4}\x{ad}\x{bc}\x{d3}.bak`),  // 五樓
+    (concat([[0xa4, 0xbb, 0xbc, 0xd3], ".bak"]), `\x{a4}\x{bb}\x{bc}\x{d3}.bak`),  // 六樓
+    (copy "a\nb".bytes, `a\nb`),
+  )
+  with_backup([], () => {
+    path = system.decode_file_name(name)
+    write_file(path, "#PORTS\n")
+    expect run_command("'{path}'").stdout.lines()[0] == "file: {shown}"
   })
 }
 
