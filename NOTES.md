@@ -45,3 +45,5 @@ SPEC.md gives no file format and no firmware, so the old module in legacy/ defin
   joined. It's refused whole, since each has its own history.
 - A port that appears twice is listed twice.
 - A file that can't be read doesn't stop the others, and the exit code is the highest of theirs.
+- A report's heading shows a byte of the file's name that isn't UTF-8 as `\x{a4}`, so that files with
+  Big5 names can be told apart.

@@ -4,7 +4,7 @@
 // Recovers the port names in router backups. It only ever reads them.
 import cli
 import io
-import printf
+import system
 import ./backup
 import ./recovery
 import ./report
@@ -55,7 +55,7 @@ fn process(file: cli.File, names_only: Bool) -> u8 {
   if names_only {
     io.write_stdout(report.name_rows(found))
   } else {
-    io.write_stdout("file: {printf.replace_control_chars(file.text())}\n{report.describe(found)}")
+    io.write_stdout("file: {system.unquoted_line(file.text())}\n{report.describe(found)}")
   }
 
   if found.entries.any(entry => entry.finding.status() == :unresolved) {

@@ -76,7 +76,7 @@ test "a report says which file it's for, even if that has a Big5 name" with scen
     (copy "會.bak".bytes, "會.bak"),
     (concat([[0xa4, 0xad, 0xbc, 0xd3], ".bak"]), `\x{a4}\x{ad}\x{bc}\x{d3}.bak`),  // 五樓
     (concat([[0xa4, 0xbb, 0xbc, 0xd3], ".bak"]), `\x{a4}\x{bb}\x{bc}\x{d3}.bak`),  // 六樓
-    (copy "a\nb".bytes, `a\nb`),
+    (copy "a\nb".bytes, `a\x0ab`),
   )
   with_backup([], () => {
     path = system.decode_file_name(name)
