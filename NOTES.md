@@ -5,7 +5,8 @@ SPEC.md gives no file format and no firmware, so the old module in legacy/ defin
 
 - **Could anyone type a backslash of its own in a name?** Decided: no, and the old module refuses
   one. Otherwise every stray backslash might have been typed, and a name that was saved twice could
-  never be repaired. A `|` can be typed.
+  never be repaired. A `|` can be typed. If real appliances do accept one, a name typed as `成功\`
+  would be repaired to 成功 with no warning.
 - **Can a port be renamed between saves?** SPEC.md speaks of each file's history, so all of a file's
   names are taken to have been through the same saves. If they can't have been, none is repaired.
   But a port that's named or renamed between saves can leave the very bytes that other names would
@@ -15,9 +16,12 @@ SPEC.md gives no file format and no firmware, so the old module in legacy/ defin
     `愧|議室`, since typing that and 四樓, and saving once, gives the same file.
   - `功|` typed one save late becomes 四, if an older name shows both saves.
 
-  If ports are named between saves in practice, should a name that's ambiguous by itself always be
-  flagged? That would stop these wrong repairs, but 四 or 會 would often go unrepaired after two
-  saves. For now, the file's other names may settle it.
+  If ports are named between saves in practice, which of these is wanted?
+  - Let the file's other names settle a name that's ambiguous by itself. This is what's built.
+  - Flag such a name just when its repair would put a `|` straight after a character like 功 or 愧.
+    That stops the first example, and only costs the repair of names that were really typed so. A
+    wrong repair would then need someone to have typed such a name, as in the second example.
+  - Always flag such a name. That stops both, but 四 or 會 would often go unrepaired after two saves.
 
 ## Rules that always hold
 1. A name is only repaired if the old writer, replaying the inferred saves, turns it back into the
