@@ -55,6 +55,16 @@ test "a file with no one history" with scenarios {
   ])
 }
 
+// 會議室 was saved under v3, and then 四樓 was named and both were saved under v3 again.
+test "a port that's named between saves doesn't cause a wrong repair of another" with scenarios {
+  expect_report([`0|愧\|議室|10`, "1|功|樓|10"], 1, [
+    "history: at least 1 save (v3)",
+    `line 2: unresolved: port 0 "<B75C>\|<C4B3><ABC7>" could be "<B75C>|<C4B3><ABC7>" or "<B77C><C4B3><ABC7>", since a port may have been named between saves`,
+    `line 3: repaired: port 1 "<A55C>|<BCD3>" becomes "<A57C><BCD3>", less 1 backslash`,
+    "total: 0 plain, 0 intact, 1 repaired, 1 unresolved",
+  ])
+}
+
 test "each file has its own history, and a bad file doesn't stop the rest" with scenarios {
   with_backup([`1|許\|1`], () => {
     write_file("older", encoded("#PORTS\n1|許\\\\\\|1\n"))
