@@ -61,6 +61,13 @@ pub spec fn could_be_typed(name: [u8]) -> Bool {
     and every at, byte in name { is_allowed(byte, is_second_half(name, at)) }
 }
 
+// The name holds a `|` of its own straight after a character like 功.
+pub spec fn has_bar_after_backslash(name: [u8]) -> Bool {
+  any at in 1..name.size {
+    name[at] == '|' and name[at - 1] == '\\' and is_second_half(name, at - 1)
+  }
+}
+
 table is_allowed(byte: u8, is_second: Bool) -> Bool {
   0x40..=0x7e or 0xa1..=0xfe | true  => true
   '\\'                       | false => false

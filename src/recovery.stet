@@ -176,8 +176,9 @@ pub fn Finding.recovered(self) -> PortSetting? {
 }
 
 // Nobody is handed a wrong name as resolved. Say that `typed` went through the saves in `series`.
-// Then it's the name that's recovered, if those saves fit the file's other names too, or if nothing
-// else could have left these bytes. Otherwise it may not be (rule 4 in NOTES.md).
+// Then it's the name that's recovered, if it has no `|` straight after a character like 功. If it
+// has, those saves must fit the file's other names too, or nothing else could have left these
+// bytes. Otherwise it may not be (rule 4 in NOTES.md).
 pub proof fn gives_what_was_typed(
   finding: Finding,
   line: Line,
@@ -190,9 +191,11 @@ pub proof fn gives_what_was_typed(
       and stored.number == typed.number
       and stored.vlan == typed.vlan
       and origins.becomes(typed.name, series, stored.name)
-      and (origins.fits(series, names) or every other: [u8] {
-        if origins.could_be_alone(other, stored.name) { other == typed.name }
-      }) {
+      and (not big5.has_bar_after_backslash(typed.name)
+        or origins.fits(series, names)
+        or every other: [u8] {
+          if origins.could_be_alone(other, stored.name) { other == typed.name }
+        }) {
     finding.recovered() == some(typed)
   }
 }

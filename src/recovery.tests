@@ -142,16 +142,41 @@ test "a port that's named between saves can be repaired wrongly itself" {
   expect recovered_names(file) == lookalikes
 }
 
-test "whenever ports were named, a name is only repaired wrongly if it's ambiguous by itself" (
+// 功 is the only character in these tests' names whose second byte is a backslash.
+fn has_bar_after_backslash(name: [u8]) -> Bool { name.contains(encoded("功|")) }
+
+test "whenever two ports were named, each is resolved as it was typed, unless it was typed with 功|" {
+  names = sequences(Piece.all, 2).map(pieces => spelled(pieces))
+  var repairs = 0
+  for saves in sequences(Firmware.all, 3) {
+    for late in 0..saves.size {
+      for older in names {
+        for newer in Piece.all.map(piece => spelled([piece])) {
+          typed = [older, newer]
+          file = holding([stored_after(older, saves), stored_after(newer, saves[late..])])
+          for index, finding in findings(file) {
+            if finding.status() == :unresolved or has_bar_after_backslash(typed[index]) { continue }
+            expect finding.recovered() == named(typed[index])
+            if finding.status() == :repaired { repairs += 1 }
+          }
+        }
+      }
+    }
+  }
+
+  expect repairs > 1000
+}
+
+test "whenever ports were named, a wrong repair needs a name with 功| that's ambiguous by itself" (
   ports: List<(List<Piece>, u8)>,
   saves: Saves,
 ) {
   stored = ports.map(((pieces, late)) => stored_after(spelled(pieces), saves[late % saves.size..]))
   for index, finding in findings(holding(stored)) {
     expect finding is not :suspect(_, :unexplained | :not_replayed)
-    if finding.status() != :unresolved and history.infer([stored[index]]).size == 1 {
-      expect finding.recovered() == named(spelled(ports[index].0))
-    }
+    typed = spelled(ports[index].0)
+    if has_bar_after_backslash(typed) and history.infer([stored[index]]).size > 1 { continue }
+    if finding.status() != :unresolved { expect finding.recovered() == named(typed) }
   }
 }
 
