@@ -18,6 +18,12 @@ pub spec fn is_only_original(original: [u8], stored: [u8], names: [[u8]]) -> Boo
   every typed: [u8] { could_be(typed, stored, names) == (typed == original) }
 }
 
+// `original` has a `|` straight after a character like 功, and by itself `stored` has another.
+pub spec fn is_in_doubt(original: [u8], stored: [u8]) -> Bool {
+  big5.has_bar_after_backslash(original)
+    and any rival: [u8] { rival != original and could_be_alone(rival, stored) }
+}
+
 // It can only have been typed as it's stored, whenever that was.
 pub spec fn is_undamaged(stored: [u8]) -> Bool {
   every typed: [u8] { could_be_alone(typed, stored) == (typed == stored) }

@@ -161,7 +161,8 @@ pub fn Finding.status(self) -> Status {
     :plain(_) => :plain
     :suspect(_, :intact) => :intact
     :suspect(_, :repaired(_)) => :repaired
-    :suspect(_, :ambiguous(_) | :conflicting(_) | :unexplained | :not_replayed) => :unresolved
+    :suspect(_, :ambiguous(_) | :conflicting(_) | :doubtful(_) | :unexplained | :not_replayed) =>
+      :unresolved
     :disputed(_, _) | :malformed(_) => :unresolved
   }
 }

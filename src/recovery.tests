@@ -9,9 +9,12 @@ fn written(names: [List<u8>], saves: [Firmware]) -> List<u8> {
   Legacy.write(names.map(name => named(name)), saves)
 }
 
+// 功 is the only character in these tests' names whose second byte is a backslash.
+fn has_bar_after_backslash(name: [u8]) -> Bool { name.contains(encoded("功|")) }
+
 // The originals that a finding allows.
 fn Finding.originals(self) -> List<List<u8>> {
-  if self is :suspect(_, :ambiguous(names)) { return names.sorted() }
+  if self is :suspect(_, :ambiguous(names) | :doubtful(names)) { return names.sorted() }
   if @status() != :unresolved and @recovered() is some(setting) { [setting.name] } else { [] }
 }
 
@@ -58,33 +61,42 @@ fn sequences<T: Copy>(items: [T], longest: Int) -> List<List<T>> {
 }
 
 // The model undoes nothing. It runs the C writer forward on every case, and notes which names led
-// to each file. A rival original may be spelled with more pieces than the true one, so the two
-// spellings that can be confused each count as one.
+// to each file, and to each stored name by itself. A rival original may be spelled with more pieces
+// than the true one, so the two spellings that can be confused each count as one.
 test "the originals are just those that brute force finds, for every small file" {
   parts = ["a", "|", "功", "四", "功|", "議"].map(text => encoded(text))
   var sources = Map<List<u8>, List<List<List<u8>>>>()
+  var sources_alone = Map<List<u8>, Set<List<u8>>>()
   for spelling in sequences(parts, 2) {
-    for neighbor in parts {
-      typed: List<List<u8>> = [spelling.flat_map(part => part), neighbor]
-      for saves in sequences(Firmware.all, 4) {
+    name = spelling.flat_map(part => part)
+    for saves in sequences(Firmware.all, 4) {
+      sources_alone.get_or_insert(stored_after(name, saves), Set()).add(name)
+      for neighbor in parts {
+        typed: List<List<u8>> = [name, neighbor]
         sources.get_or_insert(written(typed, saves), []).push_unique(typed)
       }
     }
   }
 
-  var ambiguous = 0
+  var ambiguous = 0, doubtful = 0
   for file, possible in sources {
     // A rival may also need one more save, so leave out the files that show all four.
     if file.contains(`\`.repeat(8)) { continue }
     for index, finding in findings(file) {
-      expected = Set.of(possible.map(names => names[index])).keys().sorted()
+      stored = backup.parse(file)[index].setting else panic("the writer wrote a whole record")
+      alone = sources_alone[stored.name].keys().sorted()
+      together = Set.of(possible.map(names => names[index])).keys().sorted()
+      is_doubtful = together.size == 1 and alone.size > 1 and has_bar_after_backslash(together[0])
+      expected = if is_doubtful { alone } else { together }
       expect finding.originals() == expected
       expect (finding.status() == :unresolved) == (expected.size > 1)
-      if expected.size > 1 { ambiguous += 1 }
+      expect (finding is :suspect(_, :doubtful(_))) == is_doubtful
+      if together.size > 1 { ambiguous += 1 }
+      if is_doubtful { doubtful += 1 }
     }
   }
 
-  expect ambiguous > 0
+  expect ambiguous > 0 and doubtful > 0
 }
 
 test "any bytes but a second header give one entry for each line" (body: List<u8>) {
@@ -126,24 +138,22 @@ test "however two backups are joined, neither causes a wrong repair in the other
   }
 }
 
-// These two show where rule 4 in NOTES.md stops. Each file is also one that had no rename.
-test "a port that's named between saves can cause a wrong repair of another" {
+test "a name that was really typed with `愧|` is flagged too, since it leaves the same file" {
   file =
     holding([stored_after(encoded("會議室"), [:v3, :v3]), stored_after(encoded("四樓"), [:v3])])
   lookalikes = [encoded("愧|議室"), encoded("四樓")]
   expect file == written(lookalikes, [:v3])
-  expect recovered_names(file) == lookalikes
+  expect findings(file).map(finding => finding.status()) == [:unresolved, :repaired]
+  expect recovered_names(file) == [encoded(`愧\|議室`), encoded("四樓")]
 }
 
-test "a port that's named between saves can be repaired wrongly itself" {
+// This shows where rule 4 in NOTES.md stops. The file is also one that had no rename.
+test "a name that's typed with `功|` between saves can still be repaired wrongly" {
   file = holding([stored_after(encoded("許"), [:v1, :v1]), stored_after(encoded("功|"), [:v1])])
   lookalikes = [encoded("許"), encoded("四")]
   expect file == written(lookalikes, [:v1, :v1])
   expect recovered_names(file) == lookalikes
 }
-
-// 功 is the only character in these tests' names whose second byte is a backslash.
-fn has_bar_after_backslash(name: [u8]) -> Bool { name.contains(encoded("功|")) }
 
 test "whenever two ports were named, each is resolved as it was typed, unless it was typed with 功|" {
   names = sequences(Piece.all, 2).map(pieces => spelled(pieces))

@@ -41,6 +41,8 @@ pub type Outcome =
   | repaired(List<u8>)
   | ambiguous(List<List<u8>>)
   | conflicting(List<List<u8>>)  // The file has no one history. These fit this name by itself.
+  // A port may have been named between saves. These fit this name by itself.
+  | doubtful(List<List<u8>>)
   | unexplained
   | not_replayed  // The old writer disagrees with the inference.
 
@@ -48,7 +50,9 @@ pub type Outcome =
 pub spec fn Outcome.is_true_of(self, stored: [u8], names: [[u8]]) -> Bool {
   match self {
     :intact => origins.is_undamaged(stored)
-    :repaired(name) => name != stored and origins.is_only_original(name, stored, names)
+    :repaired(name) => name != stored
+      and origins.is_only_original(name, stored, names)
+      and not origins.is_in_doubt(name, stored)
     :ambiguous(candidates) => candidates.size > 1
       and candidates[0] != candidates[1]
       and every typed: [u8] {
@@ -57,6 +61,14 @@ pub spec fn Outcome.is_true_of(self, stored: [u8], names: [[u8]]) -> Bool {
     :conflicting(candidates) => not origins.have_one_history(names)
       and candidates.size > 0
       and not candidates.has(stored)
+      and every typed: [u8] {
+        candidates.has(typed) == origins.could_be_alone(typed, stored)
+      }
+    :doubtful(candidates) => (any name: [u8] {
+      name != stored
+        and origins.is_only_original(name, stored, names)
+        and origins.is_in_doubt(name, stored)
+    })
       and every typed: [u8] {
         candidates.has(typed) == origins.could_be_alone(typed, stored)
       }
@@ -96,7 +108,14 @@ pub fn Evidence.judge(self, line: [u8], setting: PortSetting) -> Outcome {
     result.is_true_of(setting.name, @names)
   }
 
-  // The only reason to give up on a name with one original is that the old writer disagrees.
+  // A name is only put in doubt if it would otherwise have been repaired.
+  claim if result is :doubtful(candidates) {
+    @histories.size > 0 and any name in candidates {
+      was_replayed(PortSetting { ..setting, name }, @histories[0].saves, line)
+    }
+  }
+
+  // A replay is only said to have failed if the old writer disagrees.
   claim if result is :not_replayed {
     Legacy.write failed _
       or any Legacy.write(_, _) returned written { written != backup.header.bytes + line + ['\n'] }
@@ -107,13 +126,7 @@ pub fn Evidence.judge(self, line: [u8], setting: PortSetting) -> Outcome {
   proof origins.has_no_rival(setting.name)
 
   has_history = @histories.size > 0
-  originals = if has_history {
-    originals_at(@histories, at)
-  } else {
-    alone = history.infer([setting.name])
-    proof origins.found_alone(setting.name, alone)
-    originals_at(alone, 0)
-  }
+  originals = if has_history { originals_at(@histories, at) } else { originals_alone(setting.name) }
 
   prove every typed: [u8] {
     originals.has(typed)
@@ -136,7 +149,27 @@ pub fn Evidence.judge(self, line: [u8], setting: PortSetting) -> Outcome {
     return :not_replayed
   }
 
+  // A port that was named late has been through fewer saves than the rest, so the file's history
+  // may be too short for this name. Then its 四 would be taken for `功|`. A name that could be
+  // typed has no backslash of its own, so any that's found here is the end of a character.
+  if original.contains(`\|`) {
+    candidates = originals_alone(setting.name)
+    if candidates.size > 1 { return :doubtful(candidates) }
+  }
+
   :repaired(original)
+}
+
+// With no regard to the file's other names.
+fn originals_alone(stored: List<u8>) -> List<List<u8>> {
+  claim every typed: [u8] { result.has(typed) == origins.could_be_alone(typed, stored) }
+  claim every i in 0..result.size {
+    every j in 0..i { result[j] != result[i] }
+  }
+
+  alone = history.infer([stored])
+  proof origins.found_alone(stored, alone)
+  originals_at(alone, 0)
 }
 
 fn originals_at(histories: [History], at: Size) -> List<List<u8>> {

@@ -20,7 +20,16 @@ test "a repair is refused if the old writer gives other bytes" {
 test "a name with two originals is left alone, unless another name settles it" {
   expect outcome([`愧\|議室`]) == :ambiguous([encoded("愧|議室"), encoded("會議室")])
   expect outcome([`愧\|議室`, `許\\`]) == :repaired(encoded("會議室"))
-  expect outcome([`愧\|議室`, `a\|b`]) == :repaired(encoded("愧|議室"))
+}
+
+test "a name that the others settle as `愧|` is left alone, unless that's its only original" {
+  expect outcome([`愧\|議室`, `a\|b`]) == :doubtful([encoded("愧|議室"), encoded("會議室")])
+  expect outcome([`愧\|功|`, `a\|b`]) == :repaired(encoded("愧|四"))
+}
+
+test "a failed replay is reported as that, even if the name is in doubt too" {
+  Legacy.write.answer_next(encoded("#PORTS\n7|愧|議室|20\n"))
+  expect outcome([`愧\|議室`, `a\|b`]) == :not_replayed
 }
 
 test "a name that no save damaged is intact" {

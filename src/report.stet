@@ -89,6 +89,8 @@ fn describe_outcome(stored: [u8], outcome: Outcome) -> Text {
     }
     :ambiguous(names) => " could be {alternatives(names)}"
     :conflicting(names) => " could be {alternatives(names)}, but the file has no one history"
+    :doubtful(names) =>
+      " could be {alternatives(names)}, since a port may have been named between saves"
     :unexplained => " can't have come from any saves"
     :not_replayed => " wasn't reproduced by the old writer"
   }
