@@ -135,3 +135,87 @@ test "--names changes a repaired name, and none of any kind that's unresolved" w
     expect command.stdout_bytes() == encoded(rows)
   })
 }
+
+// These backups are UTF-8 text whose bytes are read as Big5. So `丷|` is <E4B8><B77C>, which ends
+// in 會, and `严\` is <E4B8><A55C>, which ends in 功.
+fn expect_output(arguments: Str, records: [Str], exit_code: u8, lines: [Str]) {
+  scenarios.run(main, autostart: false, () => {
+    write_file("in", "#PORTS\n{records.join("\n")}\n")
+    expect run_command(arguments) == CommandResult { exit_code, stdout: "{lines.join("\n")}\n" }
+  })
+}
+
+test "a doubtful name is listed with the originals that fit it alone" with scenarios {
+  records = [`0|丷\\|A|10`, `1|严\|B|10`]
+  expect_output("in", records, 1, [
+    "file: in",
+    "history: at least 1 save (v3)",
+    `line 2: unresolved: port 0 "<E4B8><B75C>\|A" could be "<E4B8><B75C>|A" or "<E4B8><B77C>A", since a port may have been named between saves`,
+    `line 3: repaired: port 1 "<E4B8><A55C>|B" becomes "<E4B8><A57C>B", less 1 backslash`,
+    "total: 0 plain, 0 intact, 1 repaired, 1 unresolved",
+  ])
+}
+
+test "--names prints a doubtful name as it's stored" with scenarios {
+  records = [`0|丷\\|A|10`, `1|严\|B|10`]
+  expect_output("--names in", records, 1, [
+    "0\tunresolved\t丷\\\\|A",
+    "1\trepaired\t严|B",
+  ])
+}
+
+test "a doubtful name doesn't change the history or the other entries" with scenarios {
+  records = ["0|uplink|10", `1|严\\\|2|10`, `2|a\|b|10`, `3|严\\|10`]
+  expect_output("in", records, 1, [
+    "file: in",
+    "history: at least 1 save (v1/v2)",
+    `line 2: plain: port 0 "uplink"`,
+    `line 3: unresolved: port 1 "<E4B8><A55C>\\|2" could be "<E4B8><A55C>|2" or "<E4B8><A57C>2", since a port may have been named between saves`,
+    `line 4: repaired: port 2 "a\|b" becomes "a|b", less 1 backslash`,
+    `line 5: repaired: port 3 "<E4B8><A55C>\" becomes "<E4B8><A55C>", less 1 backslash`,
+    "total: 1 plain, 0 intact, 2 repaired, 1 unresolved",
+  ])
+}
+
+test "a doubtful name that appears twice is flagged twice" with scenarios {
+  records = [`0|丷\\\\|严\\\\||10`, `1|a\\\|b|10`, `2|丷\\\\|严\\\\||10`]
+  expect_output("in", records, 1, [
+    "file: in",
+    "history: at least 2 saves (v3, then v3)",
+    `line 2: unresolved: port 0 "<E4B8><B75C>\\\|<E4B8><A55C>\\\|" could be "<E4B8><B75C>|<E4B8><A55C>|" or "<E4B8><B77C><E4B8><A57C>", since a port may have been named between saves`,
+    `line 3: repaired: port 1 "a\\\|b" becomes "a|b", less 3 backslashes`,
+    `line 4: unresolved: port 2 "<E4B8><B75C>\\\|<E4B8><A55C>\\\|" could be "<E4B8><B75C>|<E4B8><A55C>|" or "<E4B8><B77C><E4B8><A57C>", since a port may have been named between saves`,
+    "total: 0 plain, 0 intact, 1 repaired, 2 unresolved",
+  ])
+}
+
+test "a name that the others settle as 會 is still repaired" with scenarios {
+  records = [`0|丷\\|A|10`, `1|a\\\|b|10`]
+  expect_output("in", records, 0, [
+    "file: in",
+    "history: at least 2 saves (v1/v3, then v3)",
+    `line 2: repaired: port 0 "<E4B8><B75C>\|A" becomes "<E4B8><B77C>A", less 2 backslashes`,
+    `line 3: repaired: port 1 "a\\\|b" becomes "a|b", less 3 backslashes`,
+    "total: 0 plain, 0 intact, 2 repaired, 0 unresolved",
+  ])
+}
+
+test "a name with one original by itself is repaired, whatever it holds" with scenarios {
+  records = [`0|严\\|严\\\\\\||10`, `1|严\\|\\\|x|10`, `2|严\\\-\\\||10`]
+  expect_output("--names in", records, 0, [
+    "0\trepaired\t严|严\\|",
+    "1\trepaired\t严||x",
+    "2\trepaired\t严\\-|",
+  ])
+}
+
+test "a name that's ambiguous in its file keeps its wording" with scenarios {
+  records = [`0|严\\\||10`, `1|严\\|10`]
+  expect_output("in", records, 1, [
+    "file: in",
+    "history: at least 1 save (v1/v2), or else at least 2 saves (v3, then v1/v2)",
+    `line 2: unresolved: port 0 "<E4B8><A55C>\\|" could be "<E4B8><A55C>|" or "<E4B8><A57C>"`,
+    `line 3: repaired: port 1 "<E4B8><A55C>\" becomes "<E4B8><A55C>", less 1 backslash`,
+    "total: 0 plain, 0 intact, 1 repaired, 1 unresolved",
+  ])
+}
