@@ -68,6 +68,13 @@ pub spec fn has_bar_after_backslash(name: [u8]) -> Bool {
   }
 }
 
+// A name that could be typed has no backslash of its own, so any that's found ends a character.
+pub fn shows_bar_after_backslash(name: [u8]) -> Bool {
+  claim if could_be_typed(name) { result == has_bar_after_backslash(name) }
+
+  any at in 1..name.size { name[at] == '|' and name[at - 1] == '\\' }
+}
+
 table is_allowed(byte: u8, is_second: Bool) -> Bool {
   0x40..=0x7e or 0xa1..=0xfe | true  => true
   '\\'                       | false => false

@@ -141,6 +141,57 @@ pub proof fn comes_from_itself(keeper: Firmware, name: [u8], firmwares: [Firmwar
   }
 }
 
+// A backslash that a save adds either stands alone, or ends a character that's followed by `|`.
+spec fn shows_no_damage(name: [u8]) -> Bool {
+  big5.could_be_typed(name) and not big5.has_bar_after_backslash(name)
+}
+
+// So no saves turn two different names that show no damage into the same bytes.
+pub proof fn never_meet(ones: [Firmware], a: [u8], others: [Firmware], b: [u8]) {
+  require shows_no_damage(a), shows_no_damage(b), saved(ones, a) == saved(others, b)
+  claim a == b
+  decreases ones.size
+
+  if ones.last() is some(one) and others.last() is some(other) {
+    (older_ones, older_others) = (ones[..ones.size - 1], others[..others.size - 1])
+    one_way_back(one, saved(older_ones, a), other, saved(older_others, b), false)
+    never_meet(older_ones, a, older_others, b)
+  } else if ones.size == 0 {
+    damage_shows(others, b)
+  } else {
+    damage_shows(ones, a)
+  }
+}
+
+proof fn damage_shows(firmwares: [Firmware], name: [u8]) {
+  require shows_no_damage(saved(firmwares, name))
+  claim saved(firmwares, name) == name
+
+  if firmwares.last() is some(last) {
+    older = firmwares[..firmwares.size - 1]
+    added_nothing(last, saved(older, name), saved(firmwares, name), 0)
+    damage_shows(older, name)
+  }
+}
+
+proof fn added_nothing(firmware: Firmware, rest: [u8], stored: [u8], at: Int) {
+  require 0 <= at <= stored.size, shows_no_damage(stored)
+  require stored[at..] == escaped(firmware, rest, big5.is_second_half(stored, at))
+  claim stored[at..] == rest
+  decreases rest.size
+
+  if rest.first() is some(byte) {
+    prove not is_escaped(firmware, byte, big5.is_second_half(stored, at)) by {
+      if is_escaped(firmware, byte, big5.is_second_half(stored, at)) {
+        prove stored[at] == '\\' and stored[at + 1] == byte
+        prove big5.is_second_half(stored, at) and not big5.is_second_half(stored, at + 1)
+      }
+    }
+
+    added_nothing(firmware, rest[1..], stored, at + 1)
+  }
+}
+
 pub proof fn leaves_alone(firmwares: [Firmware], name: [u8]) {
   require not name.has('\\'), not name.has('|')
   claim saved(firmwares, name) == name

@@ -164,6 +164,20 @@ pub proof fn has_no_rival(name: [u8]) {
   }
 }
 
+// Of any two originals of a name, one has a `|` straight after a character like 功.
+pub proof fn one_has_a_bar(one: [u8], other: [u8], stored: [u8]) {
+  require could_be_alone(one, stored), could_be_alone(other, stored)
+  claim one == other or big5.has_bar_after_backslash(one) or big5.has_bar_after_backslash(other)
+
+  if not big5.has_bar_after_backslash(one) and not big5.has_bar_after_backslash(other) {
+    prove every ones: Series, others: Series {
+      if becomes(one, ones, stored) and becomes(other, others, stored) { one == other }
+    } by {
+      escaping.never_meet(ones.firmwares, one, others.firmwares, other)
+    }
+  }
+}
+
 // No save changes a plain name, so it fits every history.
 pub proof fn plain_says_nothing(name: [u8]) {
   require name.size <= Size.max_items(), is_plain(name)

@@ -1,5 +1,6 @@
 // Decides what to do with a name that may be damaged.
 import ./backup
+import ./big5
 import ./history { History, Save }
 import ./legacy { Legacy, PortSetting }
 import ./origins
@@ -150,10 +151,16 @@ pub fn Evidence.judge(self, line: [u8], setting: PortSetting) -> Outcome {
   }
 
   // A port that was named late has been through fewer saves than the rest, so the file's history
-  // may be too short for this name. Then its 四 would be taken for `功|`. A name that could be
-  // typed has no backslash of its own, so any that's found here is the end of a character.
-  if original.contains(`\|`) {
+  // may be too short for this name. Then its 四 would be taken for `功|`.
+  if big5.shows_bar_after_backslash(original) {
     candidates = originals_alone(setting.name)
+    prove origins.is_only_original(original, setting.name, @names) and candidates.has(original)
+    prove if candidates.size > 1 { origins.is_in_doubt(original, setting.name) } by {
+      prove candidates[0] != candidates[1]
+      prove origins.could_be_alone(candidates[0], setting.name)
+      prove origins.could_be_alone(candidates[1], setting.name)
+    }
+
     if candidates.size > 1 { return :doubtful(candidates) }
   }
 
