@@ -180,16 +180,7 @@ proof fn added_nothing(firmware: Firmware, rest: [u8], stored: [u8], at: Int) {
   claim stored[at..] == rest
   decreases rest.size
 
-  if rest.first() is some(byte) {
-    prove not is_escaped(firmware, byte, big5.is_second_half(stored, at)) by {
-      if is_escaped(firmware, byte, big5.is_second_half(stored, at)) {
-        prove stored[at] == '\\' and stored[at + 1] == byte
-        prove big5.is_second_half(stored, at) and not big5.is_second_half(stored, at + 1)
-      }
-    }
-
-    added_nothing(firmware, rest[1..], stored, at + 1)
-  }
+  if rest.size > 0 { added_nothing(firmware, rest[1..], stored, at + 1) }
 }
 
 pub proof fn leaves_alone(firmwares: [Firmware], name: [u8]) {

@@ -202,7 +202,6 @@ pub proof fn gives_what_was_typed(
 
   if finding is :suspect(stored, :repaired(name))
       and origins.becomes(typed.name, series, stored.name) {
-    prove origins.could_be(name, stored.name, names)
     origins.one_has_a_bar(name, typed.name, stored.name)
   }
 }
