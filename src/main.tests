@@ -105,11 +105,33 @@ test "backups that were joined into one file are refused" with scenarios {
   })
 }
 
-test "lost output has its own exit code" with scenarios {
-  with_backup([], () => {
-    command = start_command("in")
+test "whatever a command line prints, losing it has its own exit code and message" with scenarios {
+  words = ["", "in", "--names", "--help", "-h", "--version"]
+  arguments = "{each(words)} {each(words)}"
+  with_backup(["1|a|1"], () => {
+    undisturbed = run_command(arguments)
+    command = start_command(arguments)
     command.close_output()
-    expect command.wait_for_exit(1m) == 3
+    if undisturbed.stdout.is_empty() {
+      expect command.wait_for_exit(1m) == undisturbed.exit_code
+    } else {
+      expect command.wait_for_exit(1m) == 3
+      expect command.stderr().starts_with("big5-repair: the output is incomplete: ")
+    }
+  })
+}
+
+test "help is printed whole" with scenarios {
+  with_backup([], () => {
+    expect run_command(each("--help", "-h")) == CommandResult {
+      stdout: """
+        usage: big5-repair [options] FILE...
+        Recovers the Big5 port names in router backups, and lists repairs and unresolved entries.
+          --names  print each port, its status and its name's bytes, in place of the report
+          -h, --help
+
+        """,
+    }
   })
 }
 

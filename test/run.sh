@@ -42,5 +42,7 @@ expect_text out usage
 
 to_full_disk() { "$@" > /dev/full; }
 
-expect_exit 3 to_full_disk "$PROGRAM" --help
-expect_text err 'big5-repair: the output is incomplete'
+for arguments in --help -h in '--names in'; do
+  expect_exit 3 to_full_disk "$PROGRAM" $arguments
+  expect_text err 'big5-repair: the output is incomplete'
+done
