@@ -65,16 +65,23 @@ fn process(file: cli.File, names_only: Bool) -> u8 {
   }
 }
 
-fn main() -> u8 {
-  options = cli.read<Options>("big5-repair") catch e { return cli.report(e) }
-  var exit_code = exit_resolved
-  for file in options.files {
-    code = process(file, options.names) catch e {
-      return io.report(exit_output_lost, "big5-repair: the output is incomplete: {e}")
-    }
+// Returns the exit code. It only fails if it can't print.
+fn run() -> u8 {
+  options = cli.read<Options>("big5-repair", prints_help: false) catch e {
+    if e.reason != :help { return cli.report(e) }
 
-    exit_code = max(exit_code, code)
+    // If cli printed the help and it was lost, the runtime would choose the exit code.
+    io.write_stdout(e.help.map(line => "{line.unquoted()}\n").join(""))
+    return 0
   }
 
+  var exit_code = exit_resolved
+  for file in options.files { exit_code = max(exit_code, process(file, options.names)) }
   exit_code
+}
+
+fn main() -> u8 {
+  run() catch e {
+    io.report(exit_output_lost, "big5-repair: the output is incomplete: {e}")
+  }
 }
