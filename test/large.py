@@ -10,17 +10,20 @@ def saved_by_v1(name, saves):
     return name
 
 
-def expect_recovered(names, saves):
+def expect_recovered(names, saves, doubtful=()):
     expected = []
     with open("in", "wb") as backup:
         backup.write(b"#PORTS\n")
-        for port, name in enumerate(names):
+        for port, name in enumerate([*names, *doubtful]):
             stored = saved_by_v1(name, saves)
             backup.write(b"%d|%s|1\n" % (port, stored))
-            expected.append(b"%d\t%s\t%s\n" % (port, b"plain" if stored == name else b"repaired", name))
+            if port < len(names):
+                expected.append(b"%d\t%s\t%s\n" % (port, b"plain" if stored == name else b"repaired", name))
+            else:
+                expected.append(b"%d\tunresolved\t%s\n" % (port, stored))
 
     result = subprocess.run([os.environ["PROGRAM"], "--names", "in"], capture_output=True, timeout=60)
-    assert result.returncode == 0, result.stderr
+    assert result.returncode == (1 if doubtful else 0), result.stderr
     assert result.stdout == b"".join(expected)
 
 
@@ -37,3 +40,7 @@ expect_recovered([b"%d" % port + characters[port % len(characters)] + success fo
 
 # A million backslashes in each name.
 expect_recovered([success, "會議室".encode("big5")], saves=20)
+
+# Names that have to be searched again by themselves, on all ports but one, and at that depth.
+expect_recovered([success], saves=4, doubtful=[b"%d" % port + success + b"|" for port in range(65535)])
+expect_recovered([success], saves=20, doubtful=[success + b"|"])
