@@ -4,16 +4,22 @@
 None.
 
 ## Rules that always hold
-1. A name is only repaired if the old writer, replaying the inferred saves, turns it back into the
-   damaged bytes.
+1. A name is only repaired, and a candidate is only taken, if the old writer, replaying the inferred
+   saves, turns it back into the damaged bytes.
 2. Half of a character is never treated as a separator.
-3. A name with several possible originals is flagged and left alone.
+3. A name with several possible originals is flagged and left alone. Only a restore takes one of
+   them, and only by the user's choice.
 4. A repaired name is the name that was typed, if all of the file's names went through the same
    saves. If they didn't, it still is, unless it was typed with a `|` straight after a character
    whose second byte is a backslash.
 5. A plain name comes out unchanged, and is flagged if the old reader reads it differently.
 6. Every entry of a backup is listed, however damaged it is.
 7. A backup is never changed.
+8. The old reader reads a restored backup as exactly the file's records, in order, each with its own
+   port and VLAN, and its recovered or chosen name.
+9. A restore never guesses or drops anything unasked. It prints a whole backup only when every entry
+   that needs a choice has the user's.
+10. Without `--restore`, no choice has any effect on an entry.
 
 ## Other rules
 - SPEC.md gives no file format and no firmware, so the old module in legacy/ defines both.
@@ -24,8 +30,9 @@ None.
 - A Big5 character is a byte from 81 to FE, and then one from 40 to 7E or A1 to FE. That includes
   unassigned and user-defined characters.
 - A name that no saves could have produced is unresolved, and has no say in the file's history.
-- If a file has no one history, each damaged name is listed with the originals that fit it alone.
-  Undamaged names are still plain or intact.
+- If a file has no one history, a damaged name with just one original by itself is repaired by its
+  own saves. If it has several, or the old writer doesn't reproduce it, it's listed with the
+  originals that fit it alone. Undamaged names are still plain or intact.
 - A line is only a record if it ends with LF, and its port and VLAN are from 0 to 65535 with no
   leading zero. Any other line, even a blank one, is unresolved. `--names` gives it `-` for a port
   and no name.
@@ -36,3 +43,13 @@ None.
 - A file that can't be read doesn't stop the others, and the exit code is the highest of theirs.
 - A report's heading shows a byte of the file's name that isn't UTF-8 as `\x{a4}`, so that files with
   Big5 names can be told apart.
+- A candidate that's taken is replayed by the saves that fit its name alone, since the file's history
+  needn't fit it.
+- If each of an entry's candidates has a `|` straight after a character like 功, `--no-bars` takes
+  none, and the entry still lacks a choice. It doesn't stand in for a pick that fails its replay.
+- `--no-bars` counts as a choice, so it's a mistake without `--restore`.
+- LINE and N are digits, with no sign, and may have leading zeros. An N of 0 is one that the entry
+  doesn't have, as is any N for an entry whose report lists no candidates.
+- If the choices are well formed, every mistake in them is listed, and not just the first.
+- A plain name that the old reader finds but reads differently needs a choice, unlike one that it
+  missed.
