@@ -42,7 +42,7 @@ fn process(file: cli.File, names_only: Bool) -> u8 {
   claim if succeeds {
     (result == 0) == any recovery.recover(_) returned recovered {
       every entry in recovered.entries {
-        entry.finding is :plain(_) | :suspect(_, :intact | :repaired(_))
+        entry.finding is :plain(_) | :suspect(_, :intact | :repaired(_) | :repaired_alone(_))
       }
     }
   }

@@ -47,11 +47,11 @@ test "unresolved entries are listed with their reasons" with scenarios {
 }
 
 test "a file with no one history" with scenarios {
-  expect_report([`1|許\|1`, `2|蓋\\\|1`], 1, [
+  expect_report([`1|許\|1`, `2|蓋\\\|1`], 0, [
     "history: none fits all of the names",
-    `line 2: unresolved: port 1 "<B35C>\" could be "<B35C>", but the file has no one history`,
-    `line 3: unresolved: port 2 "<BB5C>\\\" could be "<BB5C>", but the file has no one history`,
-    "total: 0 plain, 0 intact, 0 repaired, 2 unresolved",
+    `line 2: repaired: port 1 "<B35C>\" becomes "<B35C>", less 1 backslash, by its own saves`,
+    `line 3: repaired: port 2 "<BB5C>\\\" becomes "<BB5C>", less 3 backslashes, by its own saves`,
+    "total: 0 plain, 0 intact, 2 repaired, 0 unresolved",
   ])
 }
 
@@ -148,7 +148,10 @@ test "--names prints bytes, and leaves an unresolved name as it's stored" with s
 test "--names changes a repaired name, and none of any kind that's unresolved" with scenarios {
   (records, rows): (List<Str>, Str) = each(
     ([`7|許\|20`, `8|a\b|30`], "7\trepaired\t許\n8\tunresolved\ta\\b\n"),
-    ([`7|許\|20`, `7|蓋\\\|30`], "7\tunresolved\t許\\\n7\tunresolved\t蓋\\\\\\\n"),
+    (
+      [`7|許\|20`, `7|蓋\\\|30`, `8|功\||40`],
+      "7\trepaired\t許\n7\trepaired\t蓋\n8\tunresolved\t功\\|\n",
+    ),
     ([`x\`, "7|a|20", ""], "-\tunresolved\t\n7\tunresolved\ta\n-\tunresolved\t\n"),
   )
   with_backup(records, () => {
@@ -239,5 +242,26 @@ test "a name that's ambiguous in its file keeps its wording" with scenarios {
     `line 2: unresolved: port 0 "<E4B8><A55C>\\|" could be "<E4B8><A55C>|" or "<E4B8><A57C>"`,
     `line 3: repaired: port 1 "<E4B8><A55C>\" becomes "<E4B8><A55C>", less 1 backslash`,
     "total: 0 plain, 0 intact, 1 repaired, 1 unresolved",
+  ])
+}
+
+const renamed_ports: [Str] = [
+  "1|uplink|1",
+  `2|a\|b|10`,
+  `3|严\\\\|20`,
+  `4|严\\\|F|30`,
+  `5|丷\\\|R|40`,
+]
+
+test "with no one history, just the names with one original are repaired" with scenarios {
+  expect_output("in", renamed_ports, 1, [
+    "file: in",
+    "history: none fits all of the names",
+    `line 2: plain: port 1 "uplink"`,
+    `line 3: repaired: port 2 "a\|b" becomes "a|b", less 1 backslash, by its own saves`,
+    `line 4: repaired: port 3 "<E4B8><A55C>\\\" becomes "<E4B8><A55C>", less 3 backslashes, by its own saves`,
+    `line 5: unresolved: port 4 "<E4B8><A55C>\\|F" could be "<E4B8><A55C>|F" or "<E4B8><A57C>F", but the file has no one history`,
+    `line 6: unresolved: port 5 "<E4B8><B75C>\\|R" could be "<E4B8><B75C>|R" or "<E4B8><B77C>R", but the file has no one history`,
+    "total: 1 plain, 0 intact, 2 repaired, 2 unresolved",
   ])
 }

@@ -18,6 +18,10 @@ pub spec fn is_only_original(original: [u8], stored: [u8], names: [[u8]]) -> Boo
   every typed: [u8] { could_be(typed, stored, names) == (typed == original) }
 }
 
+pub spec fn is_only_original_alone(original: [u8], stored: [u8]) -> Bool {
+  every typed: [u8] { could_be_alone(typed, stored) == (typed == original) }
+}
+
 // `original` has a `|` straight after a character like 功, and by itself `stored` has another.
 pub spec fn is_in_doubt(original: [u8], stored: [u8]) -> Bool {
   big5.has_bar_after_backslash(original)

@@ -41,6 +41,14 @@ spec fn were_replayed(entries: [Entry], lines: [Line], histories: [List<Save>]) 
   }
 }
 
+spec fn were_replayed_alone(entries: [Entry], lines: [Line]) -> Bool {
+  entries.size <= lines.size and every index, entry in entries {
+    if entry.finding is :suspect(stored, :repaired_alone(name)) {
+      repair.was_reproduced(PortSetting { ..stored, name }, lines[index].bytes)
+    }
+  }
+}
+
 pub spec fn Recovery.is_true_of(self, lines: [Line]) -> Bool {
   @entries.size == lines.size and every index, entry in @entries {
     entry.line_number == lines[index].number
@@ -74,6 +82,9 @@ pub fn recover(file: [u8]) -> Recovery {
   claim if succeeds {
     were_replayed(result.entries, backup.parse(file), result.histories)
   }
+
+  // If there's no history, it has done that by the name's own saves.
+  claim if succeeds { were_replayed_alone(result.entries, backup.parse(file)) }
 
   lines = backup.parse(file)
   old_readings = Map.of(Legacy.read(file), reading => (reading.line_number, reading.setting))
@@ -131,6 +142,10 @@ fn examine(line: Line, old_reading: PortSetting?, evidence: Evidence) -> Finding
       )
   }
 
+  claim if result is :suspect(stored, :repaired_alone(name)) {
+    repair.was_reproduced(PortSetting { ..stored, name }, line.bytes)
+  }
+
   setting = line.setting else return :malformed(line.bytes)
   if not is_plain(setting.name) {
     return :suspect(setting, evidence.judge(line.bytes, setting))
@@ -160,7 +175,7 @@ pub fn Finding.status(self) -> Status {
   match self {
     :plain(_) => :plain
     :suspect(_, :intact) => :intact
-    :suspect(_, :repaired(_)) => :repaired
+    :suspect(_, :repaired(_) | :repaired_alone(_)) => :repaired
     :suspect(_, :ambiguous(_) | :conflicting(_) | :doubtful(_) | :unexplained | :not_replayed) =>
       :unresolved
     :disputed(_, _) | :malformed(_) => :unresolved
@@ -170,7 +185,7 @@ pub fn Finding.status(self) -> Status {
 // The port with its name recovered. Any name that wasn't repaired is left as it's stored.
 pub fn Finding.recovered(self) -> PortSetting? {
   match self {
-    :suspect(setting, :repaired(name)) => PortSetting { ..setting, name }
+    :suspect(setting, :repaired(name) | :repaired_alone(name)) => PortSetting { ..setting, name }
     :plain(setting) | :disputed(setting, _) | :suspect(setting, _) => setting
     :malformed(_) => none
   }

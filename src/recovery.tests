@@ -14,7 +14,10 @@ fn has_bar_after_backslash(name: [u8]) -> Bool { name.contains(encoded("功|")) 
 
 // The originals that a finding allows.
 fn Finding.originals(self) -> List<List<u8>> {
-  if self is :suspect(_, :ambiguous(names) | :doubtful(names)) { return names.sorted() }
+  if self is :suspect(_, :ambiguous(names) | :conflicting(names) | :doubtful(names)) {
+    return names.sorted()
+  }
+
   if @status() != :unresolved and @recovered() is some(setting) { [setting.name] } else { [] }
 }
 
@@ -97,6 +100,37 @@ test "the originals are just those that brute force finds, for every small file"
   }
 
   expect ambiguous > 0 and doubtful > 0
+}
+
+// The same model, for two names that no saves have in common.
+test "with no one history, a damaged name is repaired just if brute force finds one original" {
+  parts = ["a", "|", "功", "四", "功|", "議"].map(text => encoded(text))
+  var sources = Map<List<u8>, Set<List<u8>>>(), histories = Map<List<u8>, List<List<Firmware>>>()
+  for spelling in sequences(parts, 2) {
+    name = spelling.flat_map(part => part)
+    for saves in sequences(Firmware.all, 4) {
+      stored = stored_after(name, saves)
+      sources.get_or_insert(stored, Set()).add(name)
+      histories.get_or_insert(stored, []).push(saves)
+    }
+  }
+
+  var repaired = 0, flagged = 0
+  for stored, originals in sources {
+    if stored.contains(`\`.repeat(8)) { continue }
+    for neighbor in ["功", "四", `功\`, `\|`, `\\\|`].map(text => encoded(text)) {
+      if histories[stored].any(saves => histories[neighbor].has(saves)) { continue }
+      finding = findings(holding([stored, neighbor]))[0]
+      expect finding.originals() == originals.keys().sorted()
+      is_repairable = originals.size == 1 and not originals.has(stored)
+      expect (finding is :suspect(_, :repaired_alone(_))) == is_repairable
+      expect (finding is :suspect(_, :conflicting(_))) == (originals.size > 1)
+      if is_repairable { repaired += 1 }
+      if originals.size > 1 { flagged += 1 }
+    }
+  }
+
+  expect repaired > 100 and flagged > 100
 }
 
 test "any bytes but a second header give one entry for each line" (body: List<u8>) {

@@ -40,6 +40,7 @@ pub fn Evidence.gather(stored: [List<u8>]) -> Evidence {
 pub type Outcome =
   | intact
   | repaired(List<u8>)
+  | repaired_alone(List<u8>)  // The file has no one history. Only this fits the name by itself.
   | ambiguous(List<List<u8>>)
   | conflicting(List<List<u8>>)  // The file has no one history. These fit this name by itself.
   // A port may have been named between saves. These fit this name by itself.
@@ -54,6 +55,9 @@ pub spec fn Outcome.is_true_of(self, stored: [u8], names: [[u8]]) -> Bool {
     :repaired(name) => name != stored
       and origins.is_only_original(name, stored, names)
       and not origins.is_in_doubt(name, stored)
+    :repaired_alone(name) => name != stored
+      and not origins.have_one_history(names)
+      and origins.is_only_original_alone(name, stored)
     :ambiguous(candidates) => candidates.size > 1
       and candidates[0] != candidates[1]
       and every typed: [u8] {
@@ -89,12 +93,27 @@ pub spec fn was_replayed(typed: PortSetting, saves: [Save], line: [u8]) -> Bool 
   }
 }
 
+// The same, by whichever saves.
+pub spec fn was_reproduced(typed: PortSetting, line: [u8]) -> Bool {
+  any Legacy.write(settings, _) returned written {
+    settings == [typed] and written == backup.header.bytes + line + ['\n']
+  }
+}
+
+// The old writer has refused a name, or turned one into something other than `line`.
+pub spec fn writer_disagreed(line: [u8]) -> Bool {
+  Legacy.write failed _
+    or any Legacy.write(_, _) returned written { written != backup.header.bytes + line + ['\n'] }
+}
+
 // Judges the name in `setting`, which was read from `line`.
 pub fn Evidence.judge(self, line: [u8], setting: PortSetting) -> Outcome {
   // A repair is only accepted once the old writer has turned it back into the damaged line.
   claim if result is :repaired(name) {
     @histories.size > 0 and was_replayed(PortSetting { ..setting, name }, @histories[0].saves, line)
   }
+
+  claim if result is :repaired_alone(name) { was_reproduced(PortSetting { ..setting, name }, line) }
 
   // Whatever could have been typed, a repair gives that name. So a name with several possible
   // originals is never repaired.
@@ -117,9 +136,11 @@ pub fn Evidence.judge(self, line: [u8], setting: PortSetting) -> Outcome {
   }
 
   // A replay is only said to have failed if the old writer disagrees.
-  claim if result is :not_replayed {
-    Legacy.write failed _
-      or any Legacy.write(_, _) returned written { written != backup.header.bytes + line + ['\n'] }
+  claim if result is :not_replayed { writer_disagreed(line) }
+
+  // Nothing else stops the repair of a name that has one original by itself.
+  claim if result is :conflicting(candidates) {
+    (candidates.size > 1 and candidates[0] != candidates[1]) or writer_disagreed(line)
   }
 
   at = @positions.get(setting.name) else return :unexplained
@@ -144,7 +165,11 @@ pub fn Evidence.judge(self, line: [u8], setting: PortSetting) -> Outcome {
   }
 
   if originals == [setting.name] { return :intact }
-  if not has_history { return :conflicting(originals) }
+  if not has_history {
+    if originals is [only] and replays_alone(only, setting, line) { return :repaired_alone(only) }
+    return :conflicting(originals)
+  }
+
   [original] = originals else return :ambiguous(originals)
   if not replays(PortSetting { ..setting, name: original }, @histories[0], line) {
     return :not_replayed
@@ -192,6 +217,13 @@ fn originals_at(histories: [History], at: Size) -> List<List<u8>> {
   var originals = List<List<u8>>()
   for found in histories { originals.push_unique(found.names[at]) }
   originals
+}
+
+// Replays `original` by the saves that fit it, with no regard to the file's other names.
+fn replays_alone(original: [u8], stored: PortSetting, line: [u8]) -> Bool {
+  alone = history.infer([stored.name])
+  own = alone.first_where(found => found.names[0] == original) else return false
+  replays(PortSetting { ..stored, name: original }, own, line)
 }
 
 // Where several firmwares fit a save they write the same bytes, so the first stands for them all.

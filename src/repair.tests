@@ -42,8 +42,19 @@ test "a name that no saves explain doesn't block the others" {
   expect outcome([`許\`, `a\b`]) == :repaired(encoded("許"))
 }
 
-test "names with no history in common aren't repaired" {
-  expect outcome([`許\`, `蓋\`, `功\\\`]) == :conflicting([encoded("許")])
+test "a name with no history in common with the others is repaired by its own saves" {
+  expect outcome([`許\`, `蓋\`, `功\\\`]) == :repaired_alone(encoded("許"))
+  expect outcome([`功\\\`, `蓋\`]) == :repaired_alone(encoded("功"))
+  expect Legacy.write.calls.map(call => call.args.saves) == [[:v1], [:v1, :v1]]
+}
+
+test "and so is one that holds `愧|`, if that's its only original" {
+  expect outcome([`愧\|功|`, `許\`]) == :repaired_alone(encoded("愧|四"))
+}
+
+test "a name that its own saves don't reproduce is still listed with its original" {
+  Legacy.write.answer_next(encoded("#PORTS\n7|許|20\n"))
+  expect outcome([`許\`, `功\\\`]) == :conflicting([encoded("許")])
 }
 
 type RefusingWriter {}
@@ -58,6 +69,7 @@ RefusingWriter is Legacy {
 
 test "a repair is refused if the old writer won't take the name" with Legacy = RefusingWriter {} {
   expect outcome([`成功\\`]) == :not_replayed
+  expect outcome([`許\`, `功\\\`]) == :conflicting([encoded("許")])
 }
 
 test "without one history, an undamaged name is still intact, and a damaged one has all its originals" {

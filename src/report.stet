@@ -10,7 +10,8 @@ pub spec fn row_for(finding: Finding) -> [u8] {
   match finding {
     :plain(stored) => row(stored.number, "plain", stored.name)
     :suspect(stored, :intact) => row(stored.number, "intact", stored.name)
-    :suspect(stored, :repaired(name)) => row(stored.number, "repaired", name)
+    :suspect(stored, :repaired(name) | :repaired_alone(name)) =>
+      row(stored.number, "repaired", name)
     :suspect(stored, _) | :disputed(stored, _) => row(stored.number, "unresolved", stored.name)
     :malformed(_) => "-\tunresolved\t\n"
   }
@@ -83,10 +84,8 @@ fn describe_setting(setting: PortSetting) -> Text { "port {setting.number} {quot
 fn describe_outcome(stored: [u8], outcome: Outcome) -> Text {
   match outcome {
     :intact => ""
-    :repaired(name) => {
-      strays = stored.size - name.size
-      " becomes {quoted(name)}, less {strays.with_noun("backslash", "backslashes")}"
-    }
+    :repaired(name) => describe_repair(stored, name)
+    :repaired_alone(name) => "{describe_repair(stored, name)}, by its own saves"
     :ambiguous(names) => " could be {alternatives(names)}"
     :conflicting(names) => " could be {alternatives(names)}, but the file has no one history"
     :doubtful(names) =>
@@ -94,6 +93,11 @@ fn describe_outcome(stored: [u8], outcome: Outcome) -> Text {
     :unexplained => " can't have come from any saves"
     :not_replayed => " wasn't reproduced by the old writer"
   }
+}
+
+fn describe_repair(stored: [u8], name: [u8]) -> Text {
+  strays = stored.size - name.size
+  " becomes {quoted(name)}, less {strays.with_noun("backslash", "backslashes")}"
 }
 
 fn alternatives(names: [List<u8>]) -> Text { names.map(name => quoted(name)).join(" or ") }
