@@ -1,19 +1,25 @@
 // big5-repair FILE...
 // big5-repair --names FILE
+// big5-repair --restore FILE
 //
 // Recovers the port names in router backups. It only ever reads them.
 import cli
 import io
 import system
 import ./backup
-import ./recovery
+import ./recovery { Recovery }
 import ./report
+import ./restore
 
 // Recovers the Big5 port names in router backups, and lists repairs and unresolved entries.
 data Options {
   files: Files,
-  names: Bool,  // print each port, its status and its name's bytes, in place of the report
-} where not names or files.size == 1, "--names takes one file"
+  names: Bool,    // print each port, its status and its name's bytes, in place of the report
+  restore: Bool,  // print a new backup that the appliance loads rightly, in place of the report
+}
+  where not names or files.size == 1, "--names takes one file",
+    not restore or files.size == 1, "--restore takes one file",
+    not (restore and names), "--restore can't be used with --names"
 
 type Files = List<cli.File> where it.size > 0
 
@@ -24,6 +30,19 @@ const exit_resolved: u8 = 0
 const exit_unresolved: u8 = 1
 const exit_unreadable: u8 = 2
 const exit_output_lost: u8 = 3
+
+// Returns none if the file can't be read as one backup, after saying why.
+fn recover_file(file: cli.File) -> Recovery? {
+  bytes = io.read(file.path()) catch e {
+    Log.line("big5-repair: {e}")
+    return none
+  }
+
+  recovery.recover(bytes) catch backup.NotABackup(reason) {
+    Log.line("big5-repair: {file}: {reason.message}")
+    return none
+  }
+}
 
 // Prints one file's results and returns its exit code. It only fails if it can't print.
 fn process(file: cli.File, names_only: Bool) -> u8 {
@@ -47,11 +66,7 @@ fn process(file: cli.File, names_only: Bool) -> u8 {
     }
   }
 
-  bytes = io.read(file.path()) catch e { return io.report(exit_unreadable, "big5-repair: {e}") }
-  found = recovery.recover(bytes) catch backup.NotABackup(reason) {
-    return io.report(exit_unreadable, "big5-repair: {file}: {reason.message}")
-  }
-
+  found = recover_file(file) else return exit_unreadable
   if names_only {
     io.write_stdout(report.name_rows(found))
   } else {
@@ -65,6 +80,21 @@ fn process(file: cli.File, names_only: Bool) -> u8 {
   }
 }
 
+// Prints a new backup and returns the exit code. It only fails if it can't print.
+fn print_restored(file: cli.File) -> u8 {
+  found = recover_file(file) else return exit_unreadable
+  match restore.restore(found.entries) {
+    :whole(bytes) => {
+      io.write_stdout(bytes)
+      exit_resolved
+    }
+    :undecided(entries) => {
+      io.print_error(entries.map(entry => report.describe_entry(entry)).join("\n"))
+      exit_unresolved
+    }
+  }
+}
+
 // Returns the exit code. It only fails if it can't print.
 fn run() -> u8 {
   options = cli.read<Options>("big5-repair", prints_help: false) catch e {
@@ -74,6 +104,8 @@ fn run() -> u8 {
     io.write_stdout(e.help.map(line => "{line.unquoted()}\n").join(""))
     return 0
   }
+
+  if options.restore { return print_restored(options.files[0]) }
 
   var exit_code = exit_resolved
   for file in options.files { exit_code = max(exit_code, process(file, options.names)) }

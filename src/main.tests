@@ -98,7 +98,7 @@ test "a report says which file it's for, even if that has a Big5 name" with scen
 // Both hold 會議室, after one save under v3 and after two.
 test "backups that were joined into one file are refused" with scenarios {
   with_backup(["1|愧|議室|1", "#PORTS", `1|愧\|議室|1`], () => {
-    expect run_command(each("in", "--names in")) == CommandResult {
+    expect run_command(each("in", "--names in", "--restore in")) == CommandResult {
       exit_code: 2,
       stderr: "big5-repair: in: more than one backup, so split it before each #PORTS\n",
     }
@@ -106,7 +106,7 @@ test "backups that were joined into one file are refused" with scenarios {
 }
 
 test "whatever a command line prints, losing it has its own exit code and message" with scenarios {
-  words = ["", "in", "--names", "--help", "-h", "--version"]
+  words = ["", "in", "--names", "--restore", "--help", "-h", "--version"]
   arguments = "{each(words)} {each(words)}"
   with_backup(["1|a|1"], () => {
     undisturbed = run_command(arguments)
@@ -127,7 +127,8 @@ test "help is printed whole" with scenarios {
       stdout: """
         usage: big5-repair [options] FILE...
         Recovers the Big5 port names in router backups, and lists repairs and unresolved entries.
-          --names  print each port, its status and its name's bytes, in place of the report
+          --names    print each port, its status and its name's bytes, in place of the report
+          --restore  print a new backup that the appliance loads rightly, in place of the report
           -h, --help
 
         """,
@@ -264,4 +265,44 @@ test "with no one history, just the names with one original are repaired" with s
     `line 6: unresolved: port 5 "<E4B8><B75C>\\|R" could be "<E4B8><B75C>|R" or "<E4B8><B77C>R", but the file has no one history`,
     "total: 1 plain, 0 intact, 2 repaired, 2 unresolved",
   ])
+}
+
+test "--restore writes each record as one save under v1 does" with scenarios {
+  records = ["1|uplink|1", `2|严\\\|10`, `3|丷\\|R|20`, `2|a\\\|b|65535`, "0||0"]
+  expect_output("--restore in", records, 0, [
+    "#PORTS",
+    "1|uplink|1",
+    `2|严\\|10`,
+    `3|丷\|R|20`,
+    `2|a\|b|65535`,
+    "0||0",
+  ])
+}
+
+// The command prints nothing but these lines, on standard error.
+fn expect_refusal(arguments: Str, records: [Str], exit_code: u8, lines: [Str]) {
+  scenarios.run(main, autostart: false, () => {
+    write_file("in", "#PORTS\n{records.join("\n")}\n")
+    expect run_command(arguments) == CommandResult { exit_code, stderr: "{lines.join("\n")}\n" }
+  })
+}
+
+test "--restore prints no backup while entries lack a choice, and lists them" with scenarios {
+  expect_refusal("--restore in", renamed_ports, 1, [
+    `line 5: unresolved: port 4 "<E4B8><A55C>\\|F" could be "<E4B8><A55C>|F" or "<E4B8><A57C>F", but the file has no one history`,
+    `line 6: unresolved: port 5 "<E4B8><B75C>\\|R" could be "<E4B8><B75C>|R" or "<E4B8><B77C>R", but the file has no one history`,
+  ])
+}
+
+test "--restore takes one backup, and not --names" with scenarios {
+  (arguments, message): (Str, Str) = each(
+    ("--restore in in", "--restore takes one file"),
+    ("--restore --names in", "--restore can't be used with --names"),
+    ("--restore", "too few arguments"),
+    ("--restore missing", "no such file or folder"),
+  )
+  with_backup(["1|a|1"], () => {
+    result = run_command(arguments)
+    expect result.exit_code == 2 and result.stdout == "" and result.stderr.contains(message)
+  })
 }

@@ -2,7 +2,7 @@
 import ./big5
 import ./history { Save }
 import ./legacy { PortSetting }
-import ./recovery { Finding, Recovery, Status }
+import ./recovery { Entry, Finding, Recovery, Status }
 import ./repair { Outcome }
 
 // Only a repaired name differs from the one that's stored.
@@ -41,16 +41,15 @@ fn name_row(finding: Finding) -> List<u8> {
 // The result is all printable ASCII, whatever the backup held.
 pub fn describe(found: Recovery) -> Text {
   var text = "history: {describe_histories(found.histories)}\n"
-  for entry in found.entries {
-    text.add(
-      "line {entry.line_number}: {entry.finding.status().name}: {describe_finding(entry.finding)}\n"
-    )
-  }
-
+  for entry in found.entries { text.add("{describe_entry(entry)}\n") }
   counts = Status.all.map(
     kind => "{found.entries.count(entry => entry.finding.status() == kind)} {kind.name}"
   )
   text + "total: {counts.join(", ")}\n"
+}
+
+pub fn describe_entry(entry: Entry) -> Text {
+  "line {entry.line_number}: {entry.finding.status().name}: {describe_finding(entry.finding)}"
 }
 
 fn describe_histories(histories: [List<Save>]) -> Text {
