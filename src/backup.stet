@@ -67,6 +67,11 @@ pub spec fn is_record(line: [u8], setting: PortSetting) -> Bool {
     and not big5.is_second_half(setting.name, setting.name.size)
 }
 
+// The line that `setting` was read from.
+pub fn record_line(setting: PortSetting) -> List<u8> {
+  concat(["{setting.number}|", setting.name, "|{setting.vlan}"])
+}
+
 fn parse_record(line: [u8]) -> PortSetting? {
   // Every record is read, with its own port, name and VLAN, and nothing else is.
   claim if result is some(setting) { is_record(line, setting) } by {

@@ -1,12 +1,13 @@
 // big5-repair FILE...
 // big5-repair --names FILE
-// big5-repair --restore FILE
+// big5-repair --restore [--pick LINE=N]... [--clear LINE]... FILE
 //
 // Recovers the port names in router backups. It only ever reads them.
 import cli
 import io
 import system
 import ./backup
+import ./choices { Choice }
 import ./recovery { Recovery }
 import ./report
 import ./restore
@@ -14,21 +15,44 @@ import ./restore
 // Recovers the Big5 port names in router backups, and lists repairs and unresolved entries.
 data Options {
   files: Files,
-  names: Bool,    // print each port, its status and its name's bytes, in place of the report
+  names: Bool,  // print each port, its status and its name's bytes, in place of the report
   restore: Bool,  // print a new backup that the appliance loads rightly, in place of the report
+  picks: List<(Text, Text)>,  // restore the Nth candidate of the report's entry for LINE
+  clears: List<Text>,  // restore LINE with an empty name, or drop it if it's no record
 }
   where not names or files.size == 1, "--names takes one file",
     not restore or files.size == 1, "--restore takes one file",
-    not (restore and names), "--restore can't be used with --names"
+    not (restore and names), "--restore can't be used with --names",
+    restore or (picks.is_empty() and clears.is_empty()), "a choice needs --restore"
 
 type Files = List<cli.File> where it.size > 0
 
-Options is cli.Cli { files as "FILE" }
+Options is cli.Cli {
+  files as "FILE", picks as "--pick LINE=N", clears as "--clear LINE"
+}
+
+// A LINE or an N that isn't a number. It holds the LINE as it was typed.
+type BadChoice = line(Text) | candidate(Text)
+
+fn Options.choices(self) -> List<Choice> {
+  picks = @picks.map(((line, n)) => Choice {
+    line_number: parse_line_number(line),
+    action: :pick(n.parse_digits(10) else fail BadChoice.candidate(line)),
+  })
+
+  picks + @clears.map(line => Choice { line_number: parse_line_number(line), action: :clear })
+}
+
+fn parse_line_number(line: Str) -> Size {
+  number = line.parse_digits(10) else fail BadChoice.line(line)
+  Size.of(number) else fail BadChoice.line(line)
+}
 
 // With several files, the exit code is the highest of theirs.
 const exit_resolved: u8 = 0
 const exit_unresolved: u8 = 1
 const exit_unreadable: u8 = 2
+const exit_mistake: u8 = 2
 const exit_output_lost: u8 = 3
 
 // Returns none if the file can't be read as one backup, after saying why.
@@ -81,9 +105,17 @@ fn process(file: cli.File, names_only: Bool) -> u8 {
 }
 
 // Prints a new backup and returns the exit code. It only fails if it can't print.
-fn print_restored(file: cli.File) -> u8 {
+fn print_restored(file: cli.File, wanted: [Choice]) -> u8 {
   found = recover_file(file) else return exit_unreadable
-  match restore.restore(found.entries) {
+  restoration = restore.restore(found, wanted) catch choices.Mistakes(mistakes) {
+    for mistake in mistakes.all {
+      Log.line("big5-repair: line {mistake.line_number} {mistake.problem.message}")
+    }
+
+    return exit_mistake
+  }
+
+  match restoration {
     :whole(bytes) => {
       io.write_stdout(bytes)
       exit_resolved
@@ -105,7 +137,17 @@ fn run() -> u8 {
     return 0
   }
 
-  if options.restore { return print_restored(options.files[0]) }
+  if options.restore {
+    wanted = options.choices() catch e {
+      return match e {
+        :line(line) => io.report(exit_mistake, "big5-repair: line {line} isn't a line of a report")
+        :candidate(line) =>
+          io.report(exit_mistake, "big5-repair: line {line} has no such candidate")
+      }
+    }
+
+    return print_restored(options.files[0], wanted)
+  }
 
   var exit_code = exit_resolved
   for file in options.files { exit_code = max(exit_code, process(file, options.names)) }

@@ -127,8 +127,10 @@ test "help is printed whole" with scenarios {
       stdout: """
         usage: big5-repair [options] FILE...
         Recovers the Big5 port names in router backups, and lists repairs and unresolved entries.
-          --names    print each port, its status and its name's bytes, in place of the report
-          --restore  print a new backup that the appliance loads rightly, in place of the report
+          --names        print each port, its status and its name's bytes, in place of the report
+          --restore      print a new backup that the appliance loads rightly, in place of the report
+          --pick LINE=N  restore the Nth candidate of the report's entry for LINE (can be repeated)
+          --clear LINE   restore LINE with an empty name, or drop it if it's no record (can be repeated)
           -h, --help
 
         """,
@@ -304,5 +306,84 @@ test "--restore takes one backup, and not --names" with scenarios {
   with_backup(["1|a|1"], () => {
     result = run_command(arguments)
     expect result.exit_code == 2 and result.stdout == "" and result.stderr.contains(message)
+  })
+}
+
+test "--restore lists just the entries that still lack a choice" with scenarios {
+  expect_refusal("--restore --pick 5=2 in", renamed_ports, 1, [
+    `line 6: unresolved: port 5 "<E4B8><B75C>\\|R" could be "<E4B8><B75C>|R" or "<E4B8><B77C>R", but the file has no one history`,
+  ])
+}
+
+// Its last line has no LF.
+const cut_backup = "#PORTS\n1|lab\\2|10\n2|cut\\\n3|uplink|30\n\n4|严\\\\\\\\|40\n5|end|5"
+
+fn expect_on_cut_backup(arguments: Str, expected: CommandResult) {
+  scenarios.run(main, autostart: false, () => {
+    write_file("in", cut_backup)
+    expect run_command(arguments) == expected
+  })
+}
+
+test "--clear empties a record's name, and leaves out any other line" with scenarios {
+  expect_on_cut_backup("--restore --clear 2 --clear 3 --clear 5 --clear 7 in", CommandResult {
+    stdout: "#PORTS\n1||10\n3|uplink|30\n4|严\\\\|40\n",
+  })
+}
+
+test "an entry with no candidates can't be picked from" with scenarios {
+  expect_on_cut_backup("--restore --pick 2=1 --clear 3 --clear 5 --clear 7 in", CommandResult {
+    exit_code: 2,
+    stderr: "big5-repair: line 2 has no such candidate\n",
+  })
+}
+
+test "every mistake is listed, and a plain name that the old reader missed needs no choice"
+    with scenarios {
+  expect_on_cut_backup("--restore --pick 3=1 --clear 4 --clear 8 in", CommandResult {
+    exit_code: 2,
+    stderr: "big5-repair: line 3 has no such candidate\n"
+      + "big5-repair: line 4 needs no choice\n"
+      + "big5-repair: line 8 has no entry\n",
+  })
+}
+
+test "a mistake names its line, even if other entries lack a choice" with scenarios {
+  (mistake, message): (Str, Str) = each(
+    ("--clear 3", "line 3 needs no choice"),
+    ("--pick 2=1", "line 2 needs no choice"),
+    ("--clear 0", "line 0 has no entry"),
+    ("--clear 1", "line 1 has no entry"),
+    ("--pick 7=1", "line 7 has no entry"),
+    ("--clear 99999999999999999999", "line 99999999999999999999 isn't a line of a report"),
+    ("--clear 5 --clear 5", "line 5 has more than one choice"),
+    ("--pick 5=1 --pick 05=1", "line 5 has more than one choice"),
+    ("--clear 5 --pick 5=2", "line 5 has more than one choice"),
+    ("--pick 5=0", "line 5 has no such candidate"),
+    ("--pick 5=3", "line 5 has no such candidate"),
+    ("--pick 5=99999999999999999999", "line 5 has no such candidate"),
+  )
+  expect_refusal("--restore {mistake} in", renamed_ports, 2, ["big5-repair: {message}"])
+}
+
+test "a choice has to be well formed, and given with --restore" with scenarios {
+  arguments = each(
+    "--restore --pick 2",
+    "--restore --pick 2=",
+    "--restore --pick =1",
+    "--restore --pick 2=x",
+    "--restore --pick 2=-1",
+    "--restore --pick 2=1=1",
+    "--restore --pick +2=1",
+    "--restore --clear 2=1",
+    "--restore --clear=",
+    "--restore --clear",
+    "--pick 2=1",
+    "--clear 2",
+    "--names --clear 2",
+  )
+  with_backup([`1|功\||1`], () => {
+    result = run_command("in {arguments}")
+    expect result.exit_code == 2 and result.stdout == "" and result.stderr != ""
   })
 }

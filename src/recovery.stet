@@ -191,6 +191,20 @@ pub fn Finding.recovered(self) -> PortSetting? {
   }
 }
 
+// The names that the report says it could be, in that order.
+pub fn Finding.candidates(self) -> List<List<u8>> {
+  if self is :suspect(_, :ambiguous(names) | :conflicting(names) | :doubtful(names)) {
+    names
+  } else {
+    []
+  }
+}
+
+// The header is line 1, and has no entry.
+pub fn Recovery.finding_at(self, line_number: Size) -> read Finding? {
+  @entries.get(line_number - 2)?.finding
+}
+
 // Nobody is handed a wrong name as resolved. Say that `typed` went through the saves in `series`.
 // Then it's the name that's recovered, if it has no `|` straight after a character like 功. If it
 // has, those saves must fit the file's other names too, or nothing else could have left these

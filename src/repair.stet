@@ -220,7 +220,7 @@ fn originals_at(histories: [History], at: Size) -> List<List<u8>> {
 }
 
 // Replays `original` by the saves that fit it, with no regard to the file's other names.
-fn replays_alone(original: [u8], stored: PortSetting, line: [u8]) -> Bool {
+pub fn replays_alone(original: [u8], stored: PortSetting, line: [u8]) -> Bool {
   alone = history.infer([stored.name])
   own = alone.first_where(found => found.names[0] == original) else return false
   replays(PortSetting { ..stored, name: original }, own, line)

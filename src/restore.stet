@@ -1,20 +1,46 @@
 // Makes a new backup that the appliance loads rightly, from what was recovered of a damaged one.
+import ./backup
+import ./choices { Action, Choice }
 import ./legacy { Legacy, PortSetting }
-import ./recovery { Entry, Finding }
+import ./recovery { Entry, Finding, Recovery }
+import ./repair
 
 pub type Restoration =
   | whole(List<u8>)
   | undecided(List<Entry>)  // These entries lack a choice, so there's no backup.
 
-// A plain name that the old reader missed was only lost to damage on the line before it.
-fn needs_choice(finding: Finding) -> Bool {
-  finding.status() == :unresolved and finding is not :disputed(_, none)
+// What becomes of one entry.
+type Decision = kept(PortSetting) | left_out | undecided
+
+// A mistake in the choices fails with `Mistakes`, even if other entries lack a choice.
+pub fn restore(found: Recovery, wanted: [Choice]) -> Restoration {
+  actions = choices.by_line(wanted, found)
+  var settings = List<PortSetting>(), undecided = List<Entry>()
+  for entry in found.entries {
+    match decide(entry.finding, actions.get(entry.line_number)) {
+      :kept(setting) => settings.push(setting)
+      :left_out => {}
+      :undecided => undecided.push(entry)
+    }
+  }
+
+  if undecided.is_empty() { :whole(saved_once(settings)) } else { :undecided(undecided) }
 }
 
-pub fn restore(entries: [Entry]) -> Restoration {
-  undecided = entries.filter(entry => needs_choice(entry.finding))
-  if not undecided.is_empty() { return :undecided(undecided) }
-  :whole(saved_once(entries.filter_map(entry => entry.finding.recovered())))
+fn decide(finding: Finding, action: Action?) -> Decision {
+  setting = finding.recovered() else return if action == :clear { :left_out } else { :undecided }
+  if not choices.needs_choice(finding) { return :kept(setting) }
+  match action {
+    some(:clear) => :kept(PortSetting { ..setting, name: [] })
+    some(:pick(n)) => take_candidate(finding.candidates()[n - 1], setting)
+    none => :undecided
+  }
+}
+
+// Like a repair, a candidate has to be reproduced by the old writer.
+fn take_candidate(name: [u8], stored: PortSetting) -> Decision {
+  if not repair.replays_alone(name, stored, backup.record_line(stored)) { return :undecided }
+  :kept(PortSetting { ..stored, name })
 }
 
 // The old reader removes one layer of backslashes, and knows nothing of Big5. So it undoes just
