@@ -1,6 +1,6 @@
 // big5-repair FILE...
 // big5-repair --names FILE
-// big5-repair --restore [--pick LINE=N]... [--clear LINE]... FILE
+// big5-repair --restore [--pick LINE=N]... [--clear LINE]... [--no-bars] FILE
 //
 // Recovers the port names in router backups. It only ever reads them.
 import cli
@@ -19,11 +19,12 @@ data Options {
   restore: Bool,  // print a new backup that the appliance loads rightly, in place of the report
   picks: List<(Text, Text)>,  // restore the Nth candidate of the report's entry for LINE
   clears: List<Text>,  // restore LINE with an empty name, or drop it if it's no record
+  no_bars: Bool,  // for other entries, restore the candidate with no | after a character like 功
 }
   where not names or files.size == 1, "--names takes one file",
     not restore or files.size == 1, "--restore takes one file",
     not (restore and names), "--restore can't be used with --names",
-    restore or (picks.is_empty() and clears.is_empty()), "a choice needs --restore"
+    restore or (picks.is_empty() and clears.is_empty() and not no_bars), "a choice needs --restore"
 
 type Files = List<cli.File> where it.size > 0
 
@@ -105,9 +106,9 @@ fn process(file: cli.File, names_only: Bool) -> u8 {
 }
 
 // Prints a new backup and returns the exit code. It only fails if it can't print.
-fn print_restored(file: cli.File, wanted: [Choice]) -> u8 {
+fn print_restored(file: cli.File, wanted: [Choice], no_bars: Bool) -> u8 {
   found = recover_file(file) else return exit_unreadable
-  restoration = restore.restore(found, wanted) catch choices.Mistakes(mistakes) {
+  restoration = restore.restore(found, wanted, no_bars) catch choices.Mistakes(mistakes) {
     for mistake in mistakes.all {
       Log.line("big5-repair: line {mistake.line_number} {mistake.problem.message}")
     }
@@ -146,7 +147,7 @@ fn run() -> u8 {
       }
     }
 
-    return print_restored(options.files[0], wanted)
+    return print_restored(options.files[0], wanted, options.no_bars)
   }
 
   var exit_code = exit_resolved

@@ -131,6 +131,7 @@ test "help is printed whole" with scenarios {
           --restore      print a new backup that the appliance loads rightly, in place of the report
           --pick LINE=N  restore the Nth candidate of the report's entry for LINE (can be repeated)
           --clear LINE   restore LINE with an empty name, or drop it if it's no record (can be repeated)
+          --no-bars      for other entries, restore the candidate with no | after a character like 功
           -h, --help
 
         """,
@@ -381,9 +382,30 @@ test "a choice has to be well formed, and given with --restore" with scenarios {
     "--pick 2=1",
     "--clear 2",
     "--names --clear 2",
+    "--no-bars",
   )
   with_backup([`1|功\||1`], () => {
     result = run_command("in {arguments}")
     expect result.exit_code == 2 and result.stdout == "" and result.stderr != ""
   })
+}
+
+test "--no-bars chooses for the entries that have no choice of their own" with scenarios {
+  expect_output("--restore --no-bars --pick 6=1 in", renamed_ports, 0, [
+    "#PORTS",
+    "1|uplink|1",
+    `2|a\|b|10`,
+    `3|严\\|20`,
+    `4|严\|F|30`,
+    `5|丷\\\|R|40`,
+  ])
+}
+
+test "--no-bars can take a candidate that the file's history doesn't fit" with scenarios {
+  records = [`0|丷\\|A|10`, `1|严\|B|10`]
+  expect_output("--restore --no-bars in", records, 0, ["#PORTS", `0|丷\|A|10`, `1|严\|B|10`])
+}
+
+test "--no-bars is allowed when no entry needs it" with scenarios {
+  expect_output("--restore --no-bars in", ["1|a|1"], 0, ["#PORTS", "1|a|1"])
 }

@@ -1,5 +1,6 @@
 // Makes a new backup that the appliance loads rightly, from what was recovered of a damaged one.
 import ./backup
+import ./big5
 import ./choices { Action, Choice }
 import ./legacy { Legacy, PortSetting }
 import ./recovery { Entry, Finding, Recovery }
@@ -13,11 +14,11 @@ pub type Restoration =
 type Decision = kept(PortSetting) | left_out | undecided
 
 // A mistake in the choices fails with `Mistakes`, even if other entries lack a choice.
-pub fn restore(found: Recovery, wanted: [Choice]) -> Restoration {
+pub fn restore(found: Recovery, wanted: [Choice], no_bars: Bool) -> Restoration {
   actions = choices.by_line(wanted, found)
   var settings = List<PortSetting>(), undecided = List<Entry>()
   for entry in found.entries {
-    match decide(entry.finding, actions.get(entry.line_number)) {
+    match decide(entry.finding, actions.get(entry.line_number), no_bars) {
       :kept(setting) => settings.push(setting)
       :left_out => {}
       :undecided => undecided.push(entry)
@@ -27,14 +28,21 @@ pub fn restore(found: Recovery, wanted: [Choice]) -> Restoration {
   if undecided.is_empty() { :whole(saved_once(settings)) } else { :undecided(undecided) }
 }
 
-fn decide(finding: Finding, action: Action?) -> Decision {
+fn decide(finding: Finding, action: Action?, no_bars: Bool) -> Decision {
   setting = finding.recovered() else return if action == :clear { :left_out } else { :undecided }
   if not choices.needs_choice(finding) { return :kept(setting) }
   match action {
     some(:clear) => :kept(PortSetting { ..setting, name: [] })
     some(:pick(n)) => take_candidate(finding.candidates()[n - 1], setting)
+    none if no_bars and without_bars(finding.candidates()) is some(name) =>
+      take_candidate(name, setting)
     none => :undecided
   }
+}
+
+// No two candidates are like this (see `origins.one_has_a_bar`), so their order doesn't matter.
+fn without_bars(candidates: [List<u8>]) -> List<u8>? {
+  candidates.first_where(name => not big5.shows_bar_after_backslash(name))
 }
 
 // Like a repair, a candidate has to be reproduced by the old writer.

@@ -1,12 +1,12 @@
-import ./legacy { OldReading }
+import ./legacy { Firmware, OldReading }
 import ./samples { Piece, Saves, encoded, spelled }
 
 fn file_of(records: [Str]) -> List<u8> {
   encoded("#PORTS\n" + records.map(record => "{record}\n").join(""))
 }
 
-fn restored(records: [Str], wanted: [Choice] = []) -> Restoration {
-  restore(recovery.recover(file_of(records)), wanted)
+fn restored(records: [Str], wanted: [Choice] = [], no_bars: Bool = false) -> Restoration {
+  restore(recovery.recover(file_of(records)), wanted, no_bars)
 }
 
 fn pick(line_number: Size, n: Int) -> Choice { Choice { line_number, action: :pick(n) } }
@@ -51,7 +51,7 @@ test "the old reader reads a restored backup as what was typed, unless a name is
   typed = ports.map(((number, pieces, vlan)) => PortSetting { number, name: spelled(pieces), vlan })
   found = recovery.recover(Legacy.write(typed, saves))
   unresolved = found.entries.filter(entry => entry.finding.status() == :unresolved)
-  match restore(found, []) {
+  match restore(found, [], false) {
     :whole(file) => expect unresolved == [] and read_by_old_reader(file) == typed
     :undecided(lacking) => expect unresolved != [] and lacking == unresolved
   }
@@ -76,11 +76,15 @@ test "a choice is only for its own line, even if another has the same port and n
 test "a picked candidate that the old writer doesn't reproduce still lacks a choice" {
   found = recovery.recover(file_of([`1|功\||10`]))
   Legacy.write.answer_next(file_of(["1|功||10"]))
-  expect restore(found, [pick(2, each(1, 2))]).undecided_lines() == [2]
+  expect restore(found, [pick(2, each(1, 2))], each(false, true)).undecided_lines() == [2]
 }
 
 test "a plain name that the old reader missed is written as it's stored" {
   expect restored([`x\`, "1|3樓|10"], [clear(2)]) == :whole(file_of(["1|3樓|10"]))
+}
+
+fn record_after(typed: PortSetting, saves: [Firmware]) -> List<u8> {
+  Legacy.write([typed], saves)[backup.header.size..]
 }
 
 test "whenever ports were named, picking what was typed restores it" (
@@ -97,7 +101,7 @@ test "whenever ports were named, picking what was typed restores it" (
       late % saves.size
     }
 
-    file.extend(Legacy.write([setting], saves[first..])[backup.header.size..])
+    file.extend(record_after(setting, saves[first..]))
     typed.push(setting)
   }
 
@@ -109,5 +113,53 @@ test "whenever ports were named, picking what was typed restores it" (
     }
   }
 
-  expect restore(found, wanted) is :whole(bytes) and read_by_old_reader(bytes) == typed
+  expect restore(found, wanted, false) is :whole(bytes) and read_by_old_reader(bytes) == typed
+}
+
+test "--no-bars takes 四 over `功|`, whichever way the name was flagged" {
+  (neighbor, written): (Str, Str) = each(("a", "a"), (`a\|b`, `a\|b`), (`許\\\`, `許\`))
+  expect restored([`1|功\||10`, "2|{neighbor}|20"], no_bars: true)
+    == :whole(file_of(["1|功||10", "2|{written}|20"]))
+}
+
+test "--no-bars gives way to an entry's own choice" {
+  expect restored([`1|功\||10`, `2|功\||20`, `3|功\||30`], [pick(2, 1), clear(3)], no_bars: true)
+    == :whole(file_of([`1|功\\||10`, "2||20", "3|功||30"]))
+}
+
+test "--no-bars leaves a repair that holds `功|` alone" {
+  expect restored([`1|愧\|功||10`], no_bars: true) == :whole(file_of([`1|愧\\|功||10`]))
+}
+
+test "--no-bars doesn't clear or drop an entry that has no candidates" {
+  expect restored([`1|a\b|10`, "noise", `2|功\||20`], no_bars: true).undecided_lines() == [2, 3]
+}
+
+// A lone original is only listed as a candidate if its replay failed.
+test "--no-bars takes nothing if every candidate has such a bar" {
+  Legacy.write.answer_next(file_of([]))
+  found = recovery.recover(file_of([`1|愧\|功||10`, `2|許\|20`]))
+  expect found.entries[0].finding.candidates() == [encoded("愧|四")]
+  expect restore(found, [], true).undecided_lines() == [2]
+}
+
+test "a candidate that --no-bars takes has to be reproduced by the old writer too" {
+  found = recovery.recover(file_of([`1|功\||10`]))
+  Legacy.write.answer_next(file_of(["1|功||10"]))
+  expect restore(found, [], true).undecided_lines() == [2]
+}
+
+test "whenever ports were named, --no-bars restores what was typed, if no name holds 功|" (
+  ports: List<(u16, List<Piece>, u16, u8)>,
+  saves: Saves,
+) {
+  var typed = List<PortSetting>(), file = file_of([])
+  for (number, pieces, vlan, late) in ports {
+    name = spelled(pieces).replace(encoded("功|"), encoded("功a|"))
+    file.extend(record_after(PortSetting { number, name, vlan }, saves[late % saves.size..]))
+    typed.push(PortSetting { number, name, vlan })
+  }
+
+  expect restore(recovery.recover(file), [], true) is :whole(bytes)
+    and read_by_old_reader(bytes) == typed
 }
