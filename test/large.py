@@ -27,6 +27,22 @@ def expect_recovered(names, saves, doubtful=()):
     assert result.stdout == b"".join(expected)
 
 
+def backup_of(names):
+    return b"#PORTS\n" + b"".join(b"%d|%s|1\n" % (port, name) for port, name in enumerate(names))
+
+
+def restore(stored, options):
+    with open("in", "wb") as backup:
+        backup.write(backup_of(stored))
+    return subprocess.run([os.environ["PROGRAM"], "--restore", *options, "in"], capture_output=True, timeout=60)
+
+
+def expect_restored(stored, names, options=()):
+    result = restore(stored, options)
+    assert result.returncode == 0, result.stderr[:1000]
+    assert result.stdout == backup_of(saved_by_v1(name, 1) for name in names)
+
+
 characters = [chr(code).encode("big5", "ignore") for code in range(0x80, 0x10000)]
 characters = [character for character in characters if len(character) == 2]
 assert len(characters) > 13000
@@ -44,3 +60,26 @@ expect_recovered([success, "會議室".encode("big5")], saves=20)
 # Names that have to be searched again by themselves, on all ports but one, and at that depth.
 expect_recovered([success], saves=4, doubtful=[b"%d" % port + success + b"|" for port in range(65535)])
 expect_recovered([success], saves=20, doubtful=[success + b"|"])
+
+# Every port number and every character, with no one history.
+names = [b"%d" % port + characters[port % len(characters)] + success for port in range(65536)]
+expect_restored([saved_by_v1(name, 1 + port % 4) for port, name in enumerate(names)], names)
+
+# A choice on every port: first none, then --no-bars, and then some of each kind.
+four = "四".encode("big5")
+names = [b"%d" % port + four for port in range(65536)]
+stored = [saved_by_v1(name, 2 + port % 3) for port, name in enumerate(names)]
+result = restore(stored, [])
+assert result.returncode == 1 and result.stdout == b""
+assert [line.split(b":")[0] for line in result.stderr.splitlines()] == [b"line %d" % (port + 2) for port in range(65536)]
+expect_restored(stored, names, ["--no-bars"])
+
+options = ["--no-bars"]
+for port in range(0, 65536, 8):
+    options += [f"--pick={port + 2}=1", f"--clear={port + 3}"]
+    names[port] = b"%d" % port + "功|".encode("big5")
+    names[port + 1] = b""
+expect_restored(stored, names, options)
+
+# A million backslashes, in a name that's repaired by its own saves and in one that's chosen.
+expect_restored([saved_by_v1(success, 20), saved_by_v1(four, 19)], [success, four], ["--no-bars"])

@@ -32,6 +32,9 @@ END
 
 expect_exit 0 "$PROGRAM" --names in
 printf '1\tplain\tuplink\n2\trepaired\t\263\134\n' | cmp - out
+
+expect_exit 0 "$PROGRAM" --restore in
+printf '#PORTS\n1|uplink|1\n2|\263\134\134|10\n' | cmp - out
 cmp before in
 
 expect_exit 2 "$PROGRAM" missing
@@ -42,7 +45,7 @@ expect_text out usage
 
 to_full_disk() { "$@" > /dev/full; }
 
-for arguments in --help -h in '--names in'; do
+for arguments in --help -h in '--names in' '--restore in'; do
   expect_exit 3 to_full_disk "$PROGRAM" $arguments
   expect_text err 'big5-repair: the output is incomplete'
 done
