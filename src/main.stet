@@ -17,7 +17,7 @@ data Options {
   files: Files,
   names: Bool,  // print each port, its status and its name's bytes, in place of the report
   restore: Bool,  // print a new backup that the appliance loads rightly, in place of the report
-  picks: List<(Text, Text)>,  // restore the Nth candidate of the report's entry for LINE
+  picks: List<Text>,  // restore the Nth candidate of the report's entry for LINE
   clears: List<Text>,  // restore LINE with an empty name, or drop it if it's no record
   no_bars: Bool,  // for other entries, restore the candidate with no | after a character like 功
 }
@@ -32,21 +32,22 @@ Options is cli.Cli {
   files as "FILE", picks as "--pick LINE=N", clears as "--clear LINE"
 }
 
-// A LINE or an N that isn't a number. It holds the LINE as it was typed.
-type BadChoice = line(Text) | candidate(Text)
-
 fn Options.choices(self) -> List<Choice> {
-  picks = @picks.map(((line, n)) => Choice {
-    line_number: parse_line_number(line),
-    action: :pick(n.parse_digits(10) else fail BadChoice.candidate(line)),
-  })
+  @picks.map(pick => parse_pick(pick))
+    + @clears.map(line => Choice { line_number: parse_line_number(line), action: :clear })
+}
 
-  picks + @clears.map(line => Choice { line_number: parse_line_number(line), action: :clear })
+fn parse_pick(pick: Str) -> Choice {
+  (line, some(digits)) = pick.cut('=') else fail cli.invalid("big5-repair", "--pick takes LINE=N")
+  line_number = parse_line_number(line)
+  n = digits.parse_digits(10)
+    else fail cli.invalid("big5-repair", "line {line_number} has no such candidate")
+  Choice { line_number, action: :pick(n) }
 }
 
 fn parse_line_number(line: Str) -> Size {
-  number = line.parse_digits(10) else fail BadChoice.line(line)
-  Size.of(number) else fail BadChoice.line(line)
+  if line.parse_digits(10) is some(number) and Size.of(number) is some(size) { return size }
+  fail cli.invalid("big5-repair", "line {line} isn't a line of a report")
 }
 
 // With several files, the exit code is the highest of theirs.
@@ -139,14 +140,7 @@ fn run() -> u8 {
   }
 
   if options.restore {
-    wanted = options.choices() catch e {
-      return match e {
-        :line(line) => io.report(exit_mistake, "big5-repair: line {line} isn't a line of a report")
-        :candidate(line) =>
-          io.report(exit_mistake, "big5-repair: line {line} has no such candidate")
-      }
-    }
-
+    wanted = options.choices() catch e { return cli.report(e) }
     return print_restored(options.files[0], wanted, options.no_bars)
   }
 

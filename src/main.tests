@@ -356,13 +356,17 @@ test "a mistake names its line, even if other entries lack a choice" with scenar
     ("--clear 0", "line 0 has no entry"),
     ("--clear 1", "line 1 has no entry"),
     ("--pick 7=1", "line 7 has no entry"),
-    ("--clear 99999999999999999999", "line 99999999999999999999 isn't a line of a report"),
+    (
+      "--clear 99999999999999999999",
+      "line 99999999999999999999 isn't a line of a report (see --help)",
+    ),
     ("--clear 5 --clear 5", "line 5 has more than one choice"),
     ("--pick 5=1 --pick 05=1", "line 5 has more than one choice"),
     ("--clear 5 --pick 5=2", "line 5 has more than one choice"),
     ("--pick 5=0", "line 5 has no such candidate"),
     ("--pick 5=3", "line 5 has no such candidate"),
-    ("--pick 5=99999999999999999999", "line 5 has no such candidate"),
+    ("--pick 5=99999999999999999999", "line 5 has no such candidate (see --help)"),
+    ("--pick 5", "--pick takes LINE=N (see --help)"),
   )
   expect_refusal("--restore {mistake} in", renamed_ports, 2, ["big5-repair: {message}"])
 }
