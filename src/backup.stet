@@ -63,12 +63,17 @@ spec fn parts_of(file: [u8]) -> [[u8]] { file[min(header.size, file.size)..].par
 
 // The line spells this setting as the old writer does, and the name ends with a whole character.
 pub spec fn is_record(line: [u8], setting: PortSetting) -> Bool {
-  line == decimal(setting.number) + ['|'] + setting.name + ['|'] + decimal(setting.vlan)
-    and not big5.is_second_half(setting.name, setting.name.size)
+  line == spelling(setting) and not big5.is_second_half(setting.name, setting.name.size)
+}
+
+pub spec fn spelling(setting: PortSetting) -> [u8] {
+  decimal(setting.number) + ['|'] + setting.name + ['|'] + decimal(setting.vlan)
 }
 
 // The line that `setting` was read from.
 pub fn record_line(setting: PortSetting) -> List<u8> {
+  claim result == spelling(setting)
+
   concat(["{setting.number}|", setting.name, "|{setting.vlan}"])
 }
 

@@ -108,6 +108,25 @@ fn process(file: cli.File, names_only: Bool) -> u8 {
 
 // Prints a new backup and returns the exit code. It only fails if it can't print.
 fn print_restored(file: cli.File, wanted: [Choice], no_bars: Bool) -> u8 {
+  claim before recovery.recover(contents) { io.read(file.path()) returned contents }
+
+  // It prints the whole backup that was asked for and gives 0, or else prints nothing.
+  claim if succeeds and result == 0 {
+    any recovery.recover(_) returned recovered {
+      io.printed() is some(out) and restore.is_as_asked(out, recovered.entries, wanted, no_bars)
+    }
+  }
+
+  claim if succeeds and result != 0 { io.printed() == [] }
+  claim if succeeds and restore.restore returned :whole(_) { result == 0 }
+
+  // A mistake gives 2, whatever else is lacking. So does a file that can't be read.
+  claim if succeeds {
+    (result != 2) == any recovery.recover(_) returned recovered {
+      choices.have_no_mistake(wanted, recovered.entries)
+    }
+  }
+
   found = recover_file(file) else return exit_unreadable
   restoration = restore.restore(found, wanted, no_bars) catch choices.Mistakes(mistakes) {
     for mistake in mistakes.all {

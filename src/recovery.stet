@@ -20,7 +20,7 @@ pub data Recovery { histories: List<List<Save>>, entries: List<Entry> }
 spec fn names_in(lines: [Line]) -> [[u8]] { lines.filter_map(line => line.setting?.name) }
 
 // What each finding says of its line, in a file that holds `names`.
-spec fn Finding.is_true_of(self, line: Line, names: [[u8]]) -> Bool {
+pub spec fn Finding.is_true_of(self, line: Line, names: [[u8]]) -> Bool {
   match self {
     :plain(stored) | :disputed(stored, _) => line.setting == some(stored)
       and origins.is_plain(stored.name)
@@ -61,6 +61,8 @@ pub fn recover(file: [u8]) -> Recovery {
 
   // Each line has one entry, whose finding is true given all of the names in the file.
   claim if succeeds { result.is_true_of(backup.parse(file)) }
+
+  claim if succeeds { result.is_numbered() }
 
   // Each history fits the file, with any choice of its firmwares, and there's one if any fits.
   claim if succeeds {
@@ -198,6 +200,10 @@ pub fn Finding.candidates(self) -> List<List<u8>> {
   } else {
     []
   }
+}
+
+pub spec fn Recovery.is_numbered(self) -> Bool {
+  every index, entry in @entries { entry.line_number == index + 2 }
 }
 
 // The header is line 1, and has no entry.
