@@ -182,8 +182,6 @@ pub fn Evidence.judge(self, line: [u8], setting: PortSetting) -> Outcome {
     prove origins.is_only_original(original, setting.name, @names) and candidates.has(original)
     prove if candidates.size > 1 { origins.is_in_doubt(original, setting.name) } by {
       prove candidates[0] != candidates[1]
-      prove origins.could_be_alone(candidates[0], setting.name)
-      prove origins.could_be_alone(candidates[1], setting.name)
     }
 
     if candidates.size > 1 { return :doubtful(candidates) }

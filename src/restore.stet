@@ -212,7 +212,6 @@ pub proof fn restores_what_was_typed(
   if line.setting is some(stored)
       and origins.could_be_alone(typed, stored.name)
       and asked(finding, none, no_bars) is :kept(written) {
-    loses_nothing(finding, line, names, none, no_bars)
     origins.one_has_a_bar(written.name, typed, stored.name)
   }
 }
