@@ -19,7 +19,7 @@ None.
    port and VLAN, and its recovered or chosen name.
 9. A restore never guesses or drops anything unasked. It prints a whole backup only when every entry
    that needs a choice has the user's.
-10. Without `--restore`, no choice has any effect on an entry.
+10. The report and `--names` never choose. A name that they don't repair is left as it's stored.
 
 ## Other rules
 - SPEC.md gives no file format and no firmware, so the old module in legacy/ defines both.
