@@ -1,7 +1,9 @@
 # Notes
 
 ## Open questions
-None.
+- Should `--to` be able to replace the very backup that's being restored? The ticket replaces any
+  file at OUT, but rule 7 forbids this one, and the original couldn't be had back for another try. So
+  it's refused, as an OUT that can't be used.
 
 ## Rules that always hold
 1. A name is only repaired, and a candidate is only taken, if the old writer, replaying the inferred
@@ -14,12 +16,14 @@ None.
    whose second byte is a backslash.
 5. A plain name comes out unchanged, and is flagged if the old reader reads it differently.
 6. Every entry of a backup is listed, however damaged it is.
-7. A backup is never changed.
+7. A backup that's being read is never changed, even if `--to` names it.
 8. The old reader reads a restored backup as exactly the file's records, in order, each with its own
    port and VLAN, and its recovered or chosen name.
-9. A restore never guesses or drops anything unasked. It prints a whole backup only when every entry
-   that needs a choice has the user's.
+9. A restore never guesses or drops anything unasked. It prints or writes a whole backup only when
+   every entry that needs a choice has the user's.
 10. The report and `--names` never choose. A name that they don't repair is left as it's stored.
+11. After any run, the OUT of `--to` is either just as it was or holds the whole new backup.
+12. Without `--to`, no file is written.
 
 ## Other rules
 - SPEC.md gives no file format and no firmware, so the old module in legacy/ defines both.
@@ -53,3 +57,10 @@ None.
 - If the choices are well formed, every mistake in them is listed, and not just the first.
 - A plain name that the old reader finds but reads differently needs a choice, unlike one that it
   missed.
+- OUT can't be used if it's the backup that's being restored, by any spelling or link, even a hard
+  one. That gives 3, unless the restore ends with 1 or 2 anyway.
+- Nor can OUT be used if it can't be replaced in one step, as with a pipe, a device or /dev/stdout.
+  /dev/null is allowed, and drops the backup.
+- If OUT is a symbolic link, the file that it leads to is written, and the link stays. A file that's
+  replaced keeps its permissions.
+- `--to -` and an empty OUT are mistakes. If `--to` is repeated, only the last OUT is written.
