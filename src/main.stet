@@ -118,7 +118,7 @@ fn print_restored(file: cli.File, wanted: [Choice], no_bars: Bool) -> u8 {
   }
 
   claim if succeeds and result != 0 { io.printed() == [] }
-  claim if succeeds and restore.restore returned :whole(_) { result == 0 }
+  claim if succeeds and restore.restore returned :whole(_, _) { result == 0 }
 
   // A mistake gives 2, whatever else is lacking. So does a file that can't be read.
   claim if succeeds {
@@ -137,7 +137,7 @@ fn print_restored(file: cli.File, wanted: [Choice], no_bars: Bool) -> u8 {
   }
 
   match restoration {
-    :whole(bytes) => {
+    :whole(bytes, _) => {
       io.write_stdout(bytes)
       exit_resolved
     }

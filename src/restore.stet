@@ -8,7 +8,7 @@ import ./recovery { Entry, Finding, Recovery }
 import ./repair
 
 pub type Restoration =
-  | whole(List<u8>)
+  | whole(file: List<u8>, record_count: Size)
   | undecided(List<Entry>)  // These entries lack a choice, so there's no backup.
 
 // What becomes of one entry.
@@ -68,8 +68,11 @@ pub spec fn is_as_asked(file: [u8], entries: [Entry], wanted: [Choice], no_bars:
 pub fn restore(found: Recovery, wanted: [Choice], no_bars: Bool) -> Restoration {
   proved require found.is_numbered()
   claim succeeds == choices.have_no_mistake(wanted, found.entries)
-  claim if succeeds and result is :whole(file) { is_as_asked(file, found.entries, wanted, no_bars) }
-  claim if succeeds and result is :whole(_) {
+  claim if succeeds and result is :whole(file, _) {
+    is_as_asked(file, found.entries, wanted, no_bars)
+  }
+
+  claim if succeeds and result is :whole(_, _) {
     every entry in found.entries {
       was_checked(entry.finding, choices.action_for(entry.line_number, wanted), no_bars)
     }
@@ -115,7 +118,8 @@ pub fn restore(found: Recovery, wanted: [Choice], no_bars: Bool) -> Restoration 
     }
   }
 
-  if undecided.is_empty() { :whole(saved_once(settings)) } else { :undecided(undecided) }
+  if not undecided.is_empty() { return :undecided(undecided) }
+  :whole(saved_once(settings), settings.size)
 }
 
 fn decide(finding: Finding, action: Action?, no_bars: Bool) -> Decision {

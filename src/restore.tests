@@ -5,6 +5,8 @@ fn file_of(records: [Str]) -> List<u8> {
   encoded("#PORTS\n" + records.map(record => "{record}\n").join(""))
 }
 
+fn whole(records: [Str]) -> Restoration { :whole(file_of(records), records.size) }
+
 fn restored(records: [Str], wanted: [Choice] = [], no_bars: Bool = false) -> Restoration {
   restore(recovery.recover(file_of(records)), wanted, no_bars)
 }
@@ -16,12 +18,10 @@ fn Restoration.undecided_lines(self) -> List<Int> {
   if self is :undecided(entries) { entries.map(entry => entry.line_number) } else { [] }
 }
 
-test "a backup with no ports is restored as its header" {
-  expect restored([]) == :whole(file_of([]))
-}
+test "a backup with no ports is restored as its header" { expect restored([]) == whole([]) }
 
 test "an intact name gets the layer that the old reader removes" {
-  expect restored(["1|許A|1", "2|四樓|2"]) == :whole(file_of([`1|許\A|1`, "2|功|樓|2"]))
+  expect restored(["1|許A|1", "2|四樓|2"]) == whole([`1|許\A|1`, "2|功|樓|2"])
 }
 
 test "every unresolved entry lacks a choice, but for a plain name that the old reader missed" {
@@ -52,7 +52,8 @@ test "the old reader reads a restored backup as what was typed, unless a name is
   found = recovery.recover(Legacy.write(typed, saves))
   unresolved = found.entries.filter(entry => entry.finding.status() == :unresolved)
   match restore(found, [], false) {
-    :whole(file) => expect unresolved == [] and read_by_old_reader(file) == typed
+    :whole(file, count) =>
+      expect unresolved == [] and read_by_old_reader(file) == typed and count == typed.size
     :undecided(lacking) => expect unresolved != [] and lacking == unresolved
   }
 }
@@ -62,15 +63,15 @@ test "a pick takes that candidate, whichever way the name was flagged" {
   (neighbor, written): (Str, Str) = each(("a", "a"), (`a\|b`, `a\|b`), (`許\\\`, `許\`))
   records = [`1|功\||10`, "2|{neighbor}|20"]
   expect restored(records).undecided_lines() == [2]
-  expect restored(records, [pick(2, 1)]) == :whole(file_of([`1|功\\||10`, "2|{written}|20"]))
-  expect restored(records, [pick(2, 2)]) == :whole(file_of(["1|功||10", "2|{written}|20"]))
+  expect restored(records, [pick(2, 1)]) == whole([`1|功\\||10`, "2|{written}|20"])
+  expect restored(records, [pick(2, 2)]) == whole(["1|功||10", "2|{written}|20"])
 }
 
 test "a choice is only for its own line, even if another has the same port and name" {
   records = [`1|功\||10`, `1|功\||10`, `1|功\||10`]
   expect restored(records, [pick(3, 2)]).undecided_lines() == [2, 4]
   expect restored(records, [clear(4), pick(3, 2), pick(2, 1)])
-    == :whole(file_of([`1|功\\||10`, "1|功||10", "1||10"]))
+    == whole([`1|功\\||10`, "1|功||10", "1||10"])
 }
 
 test "a picked candidate that the old writer doesn't reproduce still lacks a choice" {
@@ -80,7 +81,7 @@ test "a picked candidate that the old writer doesn't reproduce still lacks a cho
 }
 
 test "a plain name that the old reader missed is written as it's stored" {
-  expect restored([`x\`, "1|3樓|10"], [clear(2)]) == :whole(file_of(["1|3樓|10"]))
+  expect restored([`x\`, "1|3樓|10"], [clear(2)]) == whole(["1|3樓|10"])
 }
 
 fn record_after(typed: PortSetting, saves: [Firmware]) -> List<u8> {
@@ -113,22 +114,22 @@ test "whenever ports were named, picking what was typed restores it" (
     }
   }
 
-  expect restore(found, wanted, false) is :whole(bytes) and read_by_old_reader(bytes) == typed
+  expect restore(found, wanted, false) is :whole(bytes, _) and read_by_old_reader(bytes) == typed
 }
 
 test "--no-bars takes 四 over `功|`, whichever way the name was flagged" {
   (neighbor, written): (Str, Str) = each(("a", "a"), (`a\|b`, `a\|b`), (`許\\\`, `許\`))
   expect restored([`1|功\||10`, "2|{neighbor}|20"], no_bars: true)
-    == :whole(file_of(["1|功||10", "2|{written}|20"]))
+    == whole(["1|功||10", "2|{written}|20"])
 }
 
 test "--no-bars gives way to an entry's own choice" {
   expect restored([`1|功\||10`, `2|功\||20`, `3|功\||30`], [pick(2, 1), clear(3)], no_bars: true)
-    == :whole(file_of([`1|功\\||10`, "2||20", "3|功||30"]))
+    == whole([`1|功\\||10`, "2||20", "3|功||30"])
 }
 
 test "--no-bars leaves a repair that holds `功|` alone" {
-  expect restored([`1|愧\|功||10`], no_bars: true) == :whole(file_of([`1|愧\\|功||10`]))
+  expect restored([`1|愧\|功||10`], no_bars: true) == whole([`1|愧\\|功||10`])
 }
 
 test "--no-bars doesn't clear or drop an entry that has no candidates" {
@@ -160,6 +161,6 @@ test "whenever ports were named, --no-bars restores what was typed, if no name h
     typed.push(PortSetting { number, name, vlan })
   }
 
-  expect restore(recovery.recover(file), [], true) is :whole(bytes)
+  expect restore(recovery.recover(file), [], true) is :whole(bytes, _)
     and read_by_old_reader(bytes) == typed
 }
