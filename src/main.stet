@@ -1,8 +1,8 @@
 // big5-repair FILE...
 // big5-repair --names FILE
-// big5-repair --restore [--pick LINE=N]... [--clear LINE]... [--no-bars] FILE
+// big5-repair --restore [--pick LINE=N]... [--clear LINE]... [--no-bars] [--to OUT] FILE
 //
-// Recovers the port names in router backups. It only ever reads them.
+// Recovers the port names in router backups. It only ever reads them, and writes no file but OUT.
 import cli
 import io
 import system
@@ -20,16 +20,18 @@ data Options {
   picks: List<Text>,  // restore the Nth candidate of the report's entry for LINE
   clears: List<Text>,  // restore LINE with an empty name, or drop it if it's no record
   no_bars: Bool,  // for other entries, restore the candidate with no | after a character like 功
+  to: cli.File?,  // write the new backup to OUT, replacing any file there, in place of printing it
 }
   where not names or files.size == 1, "--names takes one file",
     not restore or files.size == 1, "--restore takes one file",
     not (restore and names), "--restore can't be used with --names",
-    restore or (picks.is_empty() and clears.is_empty() and not no_bars), "a choice needs --restore"
+    restore or (picks.is_empty() and clears.is_empty() and not no_bars), "a choice needs --restore",
+    restore or to is none, "--to needs --restore"
 
 type Files = List<cli.File> where it.size > 0
 
 Options is cli.Cli {
-  files as "FILE", picks as "--pick LINE=N", clears as "--clear LINE"
+  files as "FILE", picks as "--pick LINE=N", clears as "--clear LINE", to as "--to OUT"
 }
 
 fn Options.choices(self) -> List<Choice> {
@@ -56,6 +58,7 @@ const exit_unresolved: u8 = 1
 const exit_unreadable: u8 = 2
 const exit_mistake: u8 = 2
 const exit_output_lost: u8 = 3
+const exit_unwritable: u8 = 3
 
 // Returns none if the file can't be read as one backup, after saying why.
 fn recover_file(file: cli.File) -> Recovery? {
@@ -106,19 +109,20 @@ fn process(file: cli.File, names_only: Bool) -> u8 {
   }
 }
 
-// Prints a new backup and returns the exit code. It only fails if it can't print.
-fn print_restored(file: cli.File, wanted: [Choice], no_bars: Bool) -> u8 {
+// Prints a new backup, or writes it to `out`, and returns the exit code. It only fails if it can't
+// print.
+fn restore_file(file: cli.File, wanted: [Choice], no_bars: Bool, out: Path?) -> u8 {
   claim before recovery.recover(contents) { io.read(file.path()) returned contents }
 
   // It prints the whole backup that was asked for and gives 0, or else prints nothing.
-  claim if succeeds and result == 0 {
+  claim if succeeds and result == 0 and out is none {
     any recovery.recover(_) returned recovered {
-      io.printed() is some(out) and restore.is_as_asked(out, recovered.entries, wanted, no_bars)
+      io.printed() is some(shown) and restore.is_as_asked(shown, recovered.entries, wanted, no_bars)
     }
   }
 
   claim if succeeds and result != 0 { io.printed() == [] }
-  claim if succeeds and restore.restore returned :whole(_, _) { result == 0 }
+  claim if succeeds and out is none and restore.restore returned :whole(_, _) { result == 0 }
 
   // A mistake gives 2, whatever else is lacking. So does a file that can't be read.
   claim if succeeds {
@@ -137,7 +141,8 @@ fn print_restored(file: cli.File, wanted: [Choice], no_bars: Bool) -> u8 {
   }
 
   match restoration {
-    :whole(bytes, _) => {
+    :whole(bytes, record_count) => {
+      if out is some(path) { return write_backup(path, bytes, record_count, file.path()) }
       io.write_stdout(bytes)
       exit_resolved
     }
@@ -147,6 +152,30 @@ fn print_restored(file: cli.File, wanted: [Choice], no_bars: Bool) -> u8 {
     }
   }
 }
+
+// Writes a backup that was restored from `source`, says so, and returns the exit code. It only
+// fails if it can't print.
+fn write_backup(out: Path, bytes: [u8], record_count: Size, source: Path) -> u8 {
+  {
+    if io.is_same_file(source, out) {
+      return io.report(
+        exit_unwritable,
+        "big5-repair: can't write {out}: it's the backup to restore",
+      )
+    }
+
+    replace_whole(out, bytes)
+  } catch e {
+    // The failure's own path may be where a link leads, and not OUT.
+    return io.report(exit_unwritable, "big5-repair: can't write {io.error(out, e.reason)}")
+  }
+
+  io.write_stdout(report.describe_written(record_count))
+  exit_resolved
+}
+
+// `io.save` would write straight to a path such as /dev/stdout, where it could leave a part.
+fn replace_whole(out: Path, bytes: [u8]) { io.save_with(out, add => add(bytes)) }
 
 // Returns the exit code. It only fails if it can't print.
 fn run() -> u8 {
@@ -160,7 +189,7 @@ fn run() -> u8 {
 
   if options.restore {
     wanted = options.choices() catch e { return cli.report(e) }
-    return print_restored(options.files[0], wanted, options.no_bars)
+    return restore_file(options.files[0], wanted, options.no_bars, options.to?.path())
   }
 
   var exit_code = exit_resolved

@@ -1,6 +1,8 @@
 // These tests run the real main, and the real C code, on a simulated machine.
 import system
-import server/scenarios { CommandResult, run_command, start_command, write_file }
+import server/scenarios {
+  CommandResult, main_host, read_file, read_file_bytes, run_command, start_command, write_file,
+}
 import ./samples { encoded }
 
 fn with_backup(records: [Str], scene: fn()) {
@@ -132,6 +134,7 @@ test "help is printed whole" with scenarios {
           --pick LINE=N  restore the Nth candidate of the report's entry for LINE (can be repeated)
           --clear LINE   restore LINE with an empty name, or drop it if it's no record (can be repeated)
           --no-bars      for other entries, restore the candidate with no | after a character like 功
+          --to OUT       write the new backup to OUT, replacing any file there, in place of printing it
           -h, --help
 
         """,
@@ -412,4 +415,127 @@ test "--no-bars can take a candidate that the file's history doesn't fit" with s
 
 test "--no-bars is allowed when no entry needs it" with scenarios {
   expect_output("--restore --no-bars in", ["1|a|1"], 0, ["#PORTS", "1|a|1"])
+}
+
+const damaged_backup = "#PORTS\n1|uplink|1\n2|严\\\\\\|10\n3|丷\\\\|R|20\n"
+const last_try = "#PORTS\n1|first try|1\n2|second port|2\n3|third port|3\n"
+
+fn with_files(files: [(Str, Str)], scene: fn()) {
+  scenarios.run(main, autostart: false, () => {
+    for (name, contents) in files { write_file(name, contents) }
+    scene()
+  })
+}
+
+// The scene leaves every file as it was, and makes no file or folder.
+fn expect_disk_unchanged(scene: fn()) {
+  before = main_host().edit_disk(disk => (copy disk.files, copy disk.folders))
+  scene()
+  expect main_host().edit_disk(disk => (copy disk.files, copy disk.folders)) == before
+}
+
+test "--to writes a backup that reads as one save under v1" with scenarios {
+  with_files([("in", damaged_backup)], () => {
+    expect run_command("--restore --to new in") == CommandResult { stdout: "wrote 3 records\n" }
+    expect run_command("new") == CommandResult {
+      stdout: [
+        "file: new",
+        "history: at least 1 save (v1)",
+        `line 2: plain: port 1 "uplink"`,
+        `line 3: repaired: port 2 "<E4B8><A55C>\" becomes "<E4B8><A55C>", less 1 backslash`,
+        `line 4: repaired: port 3 "<E4B8><B75C>|R" becomes "<E4B8><B77C>R", less 1 backslash`,
+        "total: 1 plain, 0 intact, 2 repaired, 0 unresolved\n",
+      ].join("\n"),
+    }
+
+    expect read_file("in") == damaged_backup
+  })
+}
+
+test "--to keeps the last try until every entry has a choice" with scenarios {
+  with_files([("in", "#PORTS\n7|lab\\2|10\n8|cut short\n"), ("new", last_try)], () => {
+    expect run_command("--restore --clear 3 --to new in") == CommandResult {
+      exit_code: 1,
+      stderr: "line 2: unresolved: port 7 \"lab\\2\" can't have come from any saves\n",
+    }
+
+    expect run_command("--names new") == CommandResult {
+      stdout: "1\tplain\tfirst try\n2\tplain\tsecond port\n3\tplain\tthird port\n",
+    }
+
+    expect run_command("--restore --clear 2 --clear 3 --to new in")
+      == CommandResult { stdout: "wrote 1 record\n" }
+    expect run_command("--names new") == CommandResult { stdout: "7\tplain\t\n" }
+  })
+}
+
+test "--to writes just what would be printed, and counts its records" with scenarios {
+  (records, options, line): (List<Str>, Str, Str) = each(
+    ([], "", "wrote 0 records\n"),
+    (["noise"], "--clear 2", "wrote 0 records\n"),
+    ([`1|功\||1`], "--pick 2=1", "wrote 1 record\n"),
+    ([`1|功\||1`, "", `1|a\b|2`], "--no-bars --clear 3 --clear 4", "wrote 2 records\n"),
+  )
+  with_backup(records, () => {
+    if each(false, true) { write_file("new", last_try) }
+    printing = start_command("--restore {options} in")
+    expect printing.wait_for_exit(1m) == 0
+    expect run_command("--restore {options} --to new in") == CommandResult { stdout: line }
+    expect read_file_bytes("new") == printing.stdout_bytes()
+  })
+}
+
+test "a restore that gives 1 or 2 says the same with --to, whatever OUT is" with scenarios {
+  (arguments, exit_code): (Str, u8) = each(
+    ("in", 1),
+    ("--clear 9 in", 2),
+    ("--pick 2 in", 2),
+    ("--names in", 2),
+    ("in in", 2),
+    ("missing", 2),
+    ("notes", 2),
+  )
+  out = each("new", "last", "missing/new", "in")
+  with_files([("in", cut_backup), ("last", last_try), ("notes", "hello\n")], () => {
+    expect_disk_unchanged(() => {
+      result = run_command("--restore --to {out} {arguments}")
+      expect result.exit_code == exit_code and result == run_command("--restore {arguments}")
+    })
+  })
+}
+
+test "--to needs --restore, and a name" with scenarios {
+  (arguments, message): (Str, Str) = each(
+    ("--to new in", "--to needs --restore"),
+    ("--names --to new in", "--to needs --restore"),
+    ("--restore in --to", "--to needs a value after it"),
+    ("--restore --to= in", "--to: the path is empty"),
+    ("--restore --to - in", "isn't accepted in place of a file"),
+    ("--restore --to --no-bars in", "looks like an option"),
+    ("--restore --to in", "too few arguments"),
+  )
+  with_files([("in", damaged_backup)], () => expect_disk_unchanged(() => {
+    result = run_command(arguments)
+    expect result.exit_code == 2 and result.stdout == "" and result.stderr.contains(message)
+  }))
+}
+
+test "an OUT that can't be used is named, and nothing is made or changed" with scenarios {
+  (out, message): (Str, Str) = each(
+    ("missing/new", `"missing/new": no such file or folder`),
+    ("tries", `"tries": it's a folder`),
+    ("in/new", `"in/new": it isn't a folder`),
+    ("in", "in: it's the backup to restore"),
+    ("tries/../in", "tries/../in: it's the backup to restore"),
+  )
+  with_files([("in", damaged_backup), ("tries/last", last_try)], () => expect_disk_unchanged(() => {
+    expect run_command("--restore --to {out} in")
+      == CommandResult { exit_code: 3, stderr: "big5-repair: can't write {message}\n" }
+  }))
+}
+
+test "without --to, no file is written" with scenarios {
+  with_files([("in", damaged_backup)], () => expect_disk_unchanged(() => {
+    expect run_command(each("in", "--names in", "--restore in")).exit_code == 0
+  }))
 }

@@ -52,6 +52,11 @@ pub fn describe_entry(entry: Entry) -> Text {
   "line {entry.line_number}: {entry.finding.status().name}: {describe_finding(entry.finding)}"
 }
 
+// The count is plain digits, as in the totals, where `with_noun` would add commas.
+pub fn describe_written(record_count: Size) -> Text {
+  if record_count == 1 { "wrote 1 record\n" } else { "wrote {record_count} records\n" }
+}
+
 fn describe_histories(histories: [List<Save>]) -> Text {
   if histories.is_empty() { return "none fits all of the names" }
   histories.map(saves => describe_saves(saves)).join(", or else ")
