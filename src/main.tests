@@ -539,3 +539,67 @@ test "without --to, no file is written" with scenarios {
     expect run_command(each("in", "--names in", "--restore in")).exit_code == 0
   }))
 }
+
+test "a full disk leaves OUT as it was, and no part of a backup" with scenarios {
+  with_files([("in", damaged_backup), ("last", last_try)], () => {
+    out = each("new", "last")
+    room = each(0, 1, 20)
+    main_host().edit_disk(disk => { disk.free_bytes = room })
+    expect_disk_unchanged(() => {
+      expect run_command("--restore --to {out} in") == CommandResult {
+        exit_code: 3,
+        stderr: "big5-repair: can't write \"{out}\": the disk is full\n",
+      }
+    })
+  })
+}
+
+test "if the line about OUT is lost, the exit code is 3, and OUT is whole" with scenarios {
+  with_files([("in", damaged_backup), ("new", last_try)], () => {
+    command = start_command("--restore --to new in")
+    command.close_output()
+    expect command.wait_for_exit(1m) == 3
+    expect command.stderr().starts_with("big5-repair: the output is incomplete: ")
+    expect read_file("new") == run_command("--restore in").stdout
+  })
+}
+
+test "whichever change to the disk fails, OUT is old or new, and no part is left" with scenarios {
+  (failing_change, exit_code, is_replaced): (Int, u8, Bool) = each(
+    (0, 3, false),  // making the hidden file
+    (1, 0, true),   // giving it OUT's permissions, which a save can do without
+    (2, 3, false),  // writing it
+    (3, 3, false),  // syncing it
+    (4, 3, false),  // renaming it to OUT
+    (5, 3, true),   // syncing the folder
+    (6, 0, true),   // There are no more.
+  )
+  with_files([("in", damaged_backup), ("new", last_try)], () => {
+    restored = run_command("--restore in").stdout
+    main_host().edit_disk(disk => { disk.failing_changes = [failing_change] })
+    expect run_command("--restore --to new in")
+      == if exit_code == 0 {
+        CommandResult { stdout: "wrote 3 records\n" }
+      } else {
+        CommandResult {
+          exit_code,
+          stderr: "big5-repair: can't write \"new\": the system reported an error\n",
+        }
+      }
+
+    expect read_file("new") == if is_replaced { restored } else { last_try }
+    expect main_host().edit_disk(disk => disk.files.keys().sorted()) == ["in", "new"]
+  })
+}
+
+test "a kill, a power loss or a failing disk leaves OUT old or new" with scenarios {
+  with_files([("in", damaged_backup), ("last", last_try)], () => {
+    scenarios.check_all_or_nothing("--restore --to {each("new", "last")} in")
+  })
+}
+
+test "two restores to one OUT at once leave one of their backups, whole" with scenarios {
+  with_files([("in", damaged_backup), ("other", last_try)], () => {
+    scenarios.check_concurrent("--restore --to new in", "--restore --to new other")
+  })
+}
