@@ -42,6 +42,12 @@ def expect_restored(stored, names, options=()):
     assert result.returncode == 0, result.stderr[:1000]
     assert result.stdout == backup_of(saved_by_v1(name, 1) for name in names)
 
+    written = restore(stored, [*options, "--to", "new"])
+    assert written.returncode == 0, written.stderr[:1000]
+    assert written.stdout == b"wrote %d records\n" % len(names)
+    with open("new", "rb") as backup:
+        assert backup.read() == result.stdout
+
 
 characters = [chr(code).encode("big5", "ignore") for code in range(0x80, 0x10000)]
 characters = [character for character in characters if len(character) == 2]

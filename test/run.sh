@@ -37,6 +37,35 @@ expect_exit 0 "$PROGRAM" --restore in
 printf '#PORTS\n1|uplink|1\n2|\263\134\134|10\n' | cmp - out
 cmp before in
 
+mv out printed
+expect_exit 0 "$PROGRAM" --restore --to new in
+echo 'wrote 2 records' | cmp - out
+cmp printed new
+
+# A link is followed, even to another folder, and the file that's replaced keeps its permissions.
+mkdir links
+ln -s ../new links/new
+echo 'last try' > new
+chmod 600 new
+expect_exit 0 "$PROGRAM" --restore --to=links/new in
+cmp printed new
+test -L links/new
+ls -l new | grep -q '^-rw-------'
+
+# These are the backup itself, or can't be replaced in one step.
+ln -s in soft
+ln in hard
+mkfifo pipe
+for unusable in in "$PWD/in" soft hard pipe /dev/stdout missing/new; do
+  expect_exit 3 "$PROGRAM" --restore --to "$unusable" in
+  expect_text err "$unusable"
+  test ! -s out
+done
+
+expect_exit 3 "$PROGRAM" --restore --to in soft
+cmp before in
+test ! -e missing
+
 expect_exit 2 "$PROGRAM" missing
 expect_text err 'no such file or folder'
 
@@ -45,7 +74,7 @@ expect_text out usage
 
 to_full_disk() { "$@" > /dev/full; }
 
-for arguments in --help -h in '--names in' '--restore in'; do
+for arguments in --help -h in '--names in' '--restore in' '--restore --to new in'; do
   expect_exit 3 to_full_disk "$PROGRAM" $arguments
   expect_text err 'big5-repair: the output is incomplete'
 done
