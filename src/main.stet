@@ -121,8 +121,38 @@ fn restore_file(file: cli.File, wanted: [Choice], no_bars: Bool, out: Path?) -> 
     }
   }
 
+  // With `out`, it writes that same backup there, and then prints how many records it has.
+  claim before replace_whole(path, bytes) {
+    out == some(path) and any recovery.recover(_) returned recovered {
+      restore.is_as_asked(bytes, recovered.entries, wanted, no_bars)
+    }
+  }
+
+  claim before io.write_stdout(_) { out is none or replace_whole returned _ }
+  claim if succeeds and result == 0 and out is not none {
+    any recovery.recover(_) returned recovered {
+      io.printed()
+        == report.written_line(restore.asked_settings(recovered.entries, wanted, no_bars).size)
+    }
+  }
+
+  // The backup that was read is never replaced, and a restore that gives 1 or 2 writes nothing.
+  claim before replace_whole(path, _) { io.is_same_file(file.path(), path) returned false }
+  claim if succeeds and result is 1 | 2 { replace_whole never called }
+
   claim if succeeds and result != 0 { io.printed() == [] }
-  claim if succeeds and out is none and restore.restore returned :whole(_, _) { result == 0 }
+
+  // Nothing holds up a whole backup but an `out` that can't be used, which gives 3.
+  claim if succeeds and restore.restore returned :whole(_, _) {
+    result
+      == if io.is_same_file returned true or io.is_same_file failed or replace_whole failed {
+        3
+      } else {
+        0
+      }
+  }
+
+  claim if out is none { io.is_same_file never called }
 
   // A mistake gives 2, whatever else is lacking. So does a file that can't be read.
   claim if succeeds {
@@ -195,6 +225,15 @@ fn run() -> u8 {
   var exit_code = exit_resolved
   for file in options.files { exit_code = max(exit_code, process(file, options.names)) }
   exit_code
+}
+
+// No file is written but the one that a restore's `--to` names.
+claim never uses files except [files.read, replace_whole]
+
+claim before replace_whole(path, _) {
+  any cli.read<Options>(_, _, _, _, _) returned options {
+    options.restore and options.to?.path() == some(path)
+  }
 }
 
 fn main() -> u8 {

@@ -52,8 +52,16 @@ pub fn describe_entry(entry: Entry) -> Text {
   "line {entry.line_number}: {entry.finding.status().name}: {describe_finding(entry.finding)}"
 }
 
+pub spec fn written_line(record_count: Int) -> [u8] {
+  "wrote ".bytes
+    + decimal(record_count)
+    + (if record_count == 1 { " record\n" } else { " records\n" }).bytes
+}
+
 // The count is plain digits, as in the totals, where `with_noun` would add commas.
 pub fn describe_written(record_count: Size) -> Text {
+  claim result.bytes == written_line(record_count)
+
   if record_count == 1 { "wrote 1 record\n" } else { "wrote {record_count} records\n" }
 }
 

@@ -61,15 +61,20 @@ spec fn was_checked(finding: Finding, action: Action?, no_bars: Bool) -> Bool {
 // The old reader has read `file` as just what was asked for, and no entry lacks a choice.
 pub spec fn is_as_asked(file: [u8], entries: [Entry], wanted: [Choice], no_bars: Bool) -> Bool {
   (every entry in entries { asked_for(entry, wanted, no_bars) != :undecided })
-    and was_read_as(file, entries.filter_map(entry => asked_for(entry, wanted, no_bars).setting()))
+    and was_read_as(file, asked_settings(entries, wanted, no_bars))
+}
+
+pub spec fn asked_settings(entries: [Entry], wanted: [Choice], no_bars: Bool) -> [PortSetting] {
+  entries.filter_map(entry => asked_for(entry, wanted, no_bars).setting())
 }
 
 // A mistake in the choices fails with `Mistakes`, even if other entries lack a choice.
 pub fn restore(found: Recovery, wanted: [Choice], no_bars: Bool) -> Restoration {
   proved require found.is_numbered()
   claim succeeds == choices.have_no_mistake(wanted, found.entries)
-  claim if succeeds and result is :whole(file, _) {
+  claim if succeeds and result is :whole(file, record_count) {
     is_as_asked(file, found.entries, wanted, no_bars)
+      and record_count == asked_settings(found.entries, wanted, no_bars).size
   }
 
   claim if succeeds and result is :whole(_, _) {
