@@ -64,3 +64,9 @@
 - If OUT is a symbolic link, the file that it leads to is written, and the link stays. A file that's
   replaced keeps its permissions.
 - `--to -` and an empty OUT are mistakes. If `--to` is repeated, only the last OUT is written.
+- OUT's folder has to be writable, and so does any file that's already at OUT.
+- If the disk fails just after OUT was replaced, so that it may not last, the exit code is 3, though
+  OUT holds the whole new backup.
+- A run that's killed while it writes may leave a hidden file beside OUT. The next write of OUT
+  removes it, if it can.
+- The count in `wrote 65536 records` has no commas.
