@@ -60,3 +60,57 @@ Each of these was seen, and could hurt a user. None is counted as a bug.
 6. **A small limit on file size causes a panic.** Under bash's `ulimit -f 200` or less, a restore ends
    with 101 and "too many open files", though OUT is untouched. Under `ulimit -f 1000`, an OUT that's
    too large gives 3, as it should.
+
+## 2027-01-07, second review, at a0c8afc
+
+One more small bug, with a file that's larger than memory. No wrong report or restored backup was
+found. The first review's bug is still there.
+
+### What was tried
+This looked where the first review didn't.
+- The report's own text, read back for 3,000 generated backups of up to five saves: the histories and
+  their firmwares, the `<A55C>` notation, the counts of backslashes and the totals. Their names held
+  `#PORTS`, `|10`, `<A55C>` and `" or "`. Picking by the report gave what was typed, and restoring a
+  restored backup never changed it.
+- File names that look like options, `--`, a forgotten value, newlines in names, and paths with `..`
+  through a link or a missing folder. Links and an OUT that belong to another user.
+- Output to a slow, non-blocking or appended stream, a socket and a terminal, and a run that's stopped
+  and continued. No line or byte was lost.
+- A backup that's removed, emptied, replaced or moved during a restore, or read from a slow pipe.
+- Each file operation of a restore failing in turn, with nine kinds of error. OUT was always old or
+  new. Denied access was only imitated in this way, with strace, since the session ran as root.
+- Numbers of 10 million digits, a million continued lines, and a 1 GB name after 30 saves, which was
+  repaired in 36 s.
+
+### Bug: a file that's larger than memory stops the files after it
+This needs a stray file, such as a disk image that `tmp/main *` picks up. No data is lost.
+
+**Input**, on a machine with 24 GB of memory:
+
+    $ cp samples/office.bak a.bak; cp samples/office.bak z.bak
+    $ truncate -s 30G disk.img
+    $ tmp/main a.bak disk.img z.bak
+
+**Right answer.** Both backups are reported, standard error names disk.img, and the exit code is 2, as
+it is for an image of 8 GB. NOTES.md says that "a file that can't be read doesn't stop the others",
+and README.md gives 2 for a file that can't be read as one backup.
+
+**What it did.** It reported a.bak, printed `stopped: Memory`, and exited with 102. It never reported
+z.bak, and didn't say which file was at fault. `--restore` on disk.img gives 102 too. Even the 8 GB
+image took 8 GB of memory to be refused, though its first byte shows that it isn't a backup.
+
+### For the owner to decide
+Each of these was seen, and could hurt a user. None is counted as a bug.
+
+1. **A backup that's moved to OUT during its restore is replaced.** With a backup that takes a second
+   (a 32 MB name), `mv a.bak b.bak` while `--restore --to b.bak a.bak` ran left only the restored
+   backup, with exit code 0. For an ordinary backup there are just milliseconds to do it in. README.md
+   says that OUT is checked against "the backup that was read", but it's checked against whatever has
+   that name by then. Should rule 7 cover this?
+2. **A cut backup that's given a last LF can have a wrong name and VLAN.** `1|\245\134|10|20\n` (for
+   printf) is 四10 on VLAN 20. If it's cut before `|20`, and an editor then adds the LF, it's an intact
+   功 on VLAN 10, with exit code 0. v3 writes those very bytes for 功, so nothing can tell. README.md
+   only warns of lost ports. Should it also warn against adding the LF?
+3. **A port whose name ends in half a character can't be kept.** `2|ab\245|20` "isn't a whole record",
+   as rule 2 requires. Its only choice is `--clear`, which drops the port and its VLAN too, though both
+   can be read by eye. Should there be a way to keep them?
